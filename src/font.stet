@@ -1,0 +1,57 @@
+// Sets text in the built-in stroke letters. All sizes are in the units of glyphs.stet.
+import unicode
+import ./glyphs
+
+pub const capital_height = 70
+pub const word_gap = 30
+const side_margin = 8
+const accent_height = 22
+
+// A letter or an accent, and where to draw it.
+pub data Glyph { character: Char, x: Int, y: Int }
+
+// Text that the font is known to be able to draw.
+pub type Lettering {
+  pub readonly text: Text,
+  pub readonly glyphs: List<Glyph>,
+  pub readonly width: Size,
+}
+
+pub data MissingLetter { character: Char }
+
+pub fn Lettering.new(text: Str) -> Lettering {
+  var lettering = Lettering { text, glyphs: [], width: 0 }
+  for grapheme in unicode.graphemes(text) {
+    parts = unicode.nfd(grapheme).char_list()
+    lettering.add_letter(parts[0], parts[1..])
+  }
+
+  lettering
+}
+
+fn Lettering.add_letter(edit self, letter: Char, marks: [Char]) {
+  shape = glyphs.shape(letter) else fail MissingLetter { character: letter }
+  left = @width + side_margin
+  is_tall = unicode.is_upper(letter) or letter is 'b' | 'd' | 'f' | 'h' | 'k' | 'l' | 't'
+
+  var base = letter, lift = if is_tall { accent_height } else { 0 }
+  for mark in marks {
+    accent = glyphs.accent(mark) else fail MissingLetter { character: mark }
+    y = if accent.is_above { -lift } else { 0 }
+    @glyphs.push(Glyph { character: mark, x: left + shape.width / 2, y })
+    if accent.is_above {
+      lift += accent_height
+      if letter == 'i' { base = 'ı' }
+    }
+  }
+
+  @glyphs.push(Glyph { character: base, x: left, y: 0 })
+  @width = left + shape.width + side_margin
+}
+
+// The SVG path of a character that came from a Lettering's glyphs.
+pub fn path(character: Char) -> Text {
+  glyphs.shape(character)?.path
+    else glyphs.accent(character)?.path
+    else panic("a Lettering holds only glyphs that the font has")
+}
