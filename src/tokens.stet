@@ -1,0 +1,84 @@
+// Splits one line of a song's words into syllables and rests.
+import unicode
+import ./font { Lettering }
+import ./fraction { Fraction }
+import ./song { Lyric }
+
+pub type Token = syllable(lyric: Lyric, beats: Fraction?) | rest(beats: Fraction?)
+
+// A mistake whose line number the caller knows.
+pub data Mistake { message: Text }
+
+pub fn read_line(line: Str) -> List<Token> {
+  var tokens = List<Token>()
+  for word in unicode.words(line) {
+    if word == "|" {
+      continue  // Bar lines only help the typist to count.
+    } else if word.starts_with("_") {
+      tokens.push(read_rest(word))
+    } else {
+      tokens.append(read_syllables(word))
+    }
+  }
+
+  tokens
+}
+
+fn read_rest(word: Str) -> Token {
+  (text, beats) = split_length(word)
+  if text != "_" {
+    fail Mistake { message: "\"{word}\" isn't a rest, which looks like _ or _(2)" }
+  }
+
+  :rest(beats)
+}
+
+// One hyphen parts two syllables and isn't drawn. Two hyphens part them and are drawn as one.
+fn read_syllables(word: Str) -> List<Token> {
+  var tokens = List<Token>(), remaining = word
+  while not remaining.is_empty() {
+    (written, after) = remaining.cut('-')
+    remaining = after else ""
+    shows_hyphen = remaining.starts_with("-")
+    remaining = remaining.trim_prefix("-")
+
+    (text, beats) = split_length(written)
+    lettering = letter(if shows_hyphen { "{text}-" } else { text })
+
+    // A stray comma or length would otherwise take a beat, and put all that follows out of time.
+    if not has_letter(text) {
+      fail Mistake { message: "\"{word}\" has a syllable with no letters" }
+    }
+
+    ending: song.Ending = if after is none { :word } else { :mid_word }
+    tokens.push(:syllable(Lyric { lettering, ending }, beats))
+  }
+
+  tokens
+}
+
+// Takes the length out of a note, so "star(2)," gives "star," and 2. A bracket at the very start of
+// a syllable is part of the words.
+fn split_length(written: Str) -> (Text, Fraction?) {
+  bracket = if written.starts_with("(") { "(" } else { "" }
+  (before, some(bracketed)) = written.trim_prefix("(").cut('(') else return (written, none)
+  (inside, after) = bracketed.cut(')')
+  (some(beats), some(punctuation)) = (fraction.parse(inside), after) else fail Mistake {
+    message: "the length in \"{written}\" should look like (2), (1.5) or (1/3)",
+  }
+
+  if has_letter(punctuation) or punctuation.has('(') {
+    fail Mistake { message: "a length ends a syllable, so \"{written}\" needs a hyphen or a space" }
+  }
+
+  ("{bracket}{before}{punctuation}", beats)
+}
+
+fn has_letter(text: Str) -> Bool { text.chars.any(c => unicode.is_letter(c)) }
+
+pub fn letter(text: Str) -> Lettering {
+  Lettering(text) catch missing {
+    code = Int(missing.character).hex(4).upper_ascii()
+    fail Mistake { message: "there's no stroke letter for \"{missing.character}\" (U+{code})" }
+  }
+}

@@ -1,0 +1,36 @@
+fn summary(line: Str) -> Text {
+  read_line(line)
+    .map(token => match token {
+      :syllable(lyric, beats) => "{lyric.lettering.text}{length(beats)} {lyric.ending}"
+      :rest(beats) => "rest{length(beats)}"
+    })
+    .join("; ")
+}
+
+fn length(beats: Fraction?) -> Text {
+  if beats is some(given) { "={given.top}/{given.bottom}" } else { "" }
+}
+
+fn complaint(line: Str) -> Text {
+  summary(line) catch mistake { mistake.message }
+}
+
+expect summary("lit-tle star(2), | _") == "lit mid_word; tle word; star,=2/1 word; rest"
+expect summary("star,(2) _(1/2)") == "star,=2/1 word; rest=1/2"
+expect summary("Rock(1.5)--a--bye") == "Rock-=15/10 mid_word; a- mid_word; bye word"
+expect summary("a- _ gain") == "a mid_word; rest; gain word"
+expect summary("(hush(2)) (now)") == "(hush)=2/1 word; (now) word"
+
+test "a slip that would change the timing is refused" {
+  word = each(",", "(2)", "-gain", "a---b")
+  expect complaint("la {word}") == "\"{word}\" has a syllable with no letters"
+}
+
+test "a bad length is refused" {
+  word = each("la(0)", "la(2", "la(x)", "la()", "_(1/0)")
+  expect complaint(word) == "the length in \"{word}\" should look like (2), (1.5) or (1/3)"
+}
+
+expect complaint("ba(2)by") == "a length ends a syllable, so \"ba(2)by\" needs a hyphen or a space"
+expect complaint("_2") == "\"_2\" isn't a rest, which looks like _ or _(2)"
+expect complaint("月") == "there's no stroke letter for \"月\" (U+6708)"
