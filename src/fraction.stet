@@ -1,6 +1,6 @@
 // Note lengths and tempos are exact fractions, so that three triplets fill one beat.
 
-pub type Term = u32 where it >= 1
+pub type Term = Int where 1 <= it < 1 << 32  // Products of these fit in an i128.
 pub data Fraction { top: Term, bottom: Term = 1 }
 
 // Reads a number above zero, written as 2, 1.5 or 3/4.

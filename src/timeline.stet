@@ -1,0 +1,93 @@
+// Turns beats into times.
+import ./font { Lettering }
+import ./problem { Problem }
+import ./song { Ending, Note }
+
+// Times are milliseconds from the start of the animation. `beat` is the length of one beat.
+pub data Syllable {
+  lettering: Lettering,
+  ending: Ending,
+  start: Int,
+  end: Int,
+  beat: Int,
+  source_line: Int,
+}
+
+pub spec fn in_order(syllables: [Syllable]) -> Bool {
+  every syllable in syllables { 0 <= syllable.start < syllable.end }
+    and every j in 0..syllables.size {
+      every i in 0..j { syllables[i].end <= syllables[j].start }
+    }
+}
+
+const nanos_per_ms = 1_000_000
+const nanos_per_minute = 60_000_000_000
+
+spec fn nanos_of(note: Note) -> Int {
+  (nanos_per_minute * note.beats.top * note.tempo.bottom).ceil_div(
+    note.beats.bottom * note.tempo.top
+  )
+}
+
+spec fn sung_count(notes: [Note]) -> Int { notes.count(note => note.lyric is not none) }
+
+// Lengths are added up in nanoseconds, so that rounding each time to a millisecond causes no drift.
+pub fn time_notes(notes: [Note], intro: Size) -> List<Syllable> {
+  claim if succeeds { in_order(result) }
+
+  // Each sung note becomes one syllable, which starts when the notes before it have had their time.
+  claim if succeeds { result.size == sung_count(notes) }
+  claim if succeeds {
+    every at in 0..notes.size { is_timed(notes, at, intro, result) }
+  }
+
+  var syllables = List<Syllable>(), elapsed = 0
+  for at, note in notes {
+    invariant elapsed >= 0 and elapsed == notes[..at].sum(earlier => nanos_of(earlier))
+    invariant in_order(syllables)
+    invariant every syllable in syllables { syllable.end <= intro + elapsed / nanos_per_ms }
+    invariant syllables.size == sung_count(notes[..at])
+    invariant every earlier in 0..at { is_timed(notes, earlier, intro, syllables) }
+
+    start = intro + elapsed / nanos_per_ms
+    elapsed = elapsed.checked_add(length_in_nanos(note)) else fail too_long(note)
+    if note.lyric is some(lyric) {
+      syllables.push(Syllable {
+        lettering: lyric.lettering,
+        ending: lyric.ending,
+        start,
+        end: intro + elapsed / nanos_per_ms,
+        beat: (60_000 * note.tempo.bottom).ceil_div(note.tempo.top),
+        source_line: note.source_line,
+      })
+    }
+  }
+
+  syllables
+}
+
+spec fn is_timed(notes: [Note], at: Int, intro: Int, syllables: [Syllable]) -> Bool {
+  lyric = notes.get(at)?.lyric else return true
+  syllable = syllables.get(sung_count(notes[..at])) else return false
+  syllable.lettering == lyric.lettering
+    and syllable.ending == lyric.ending
+    and syllable.start == intro + notes[..at].sum(note => nanos_of(note)) / nanos_per_ms
+}
+
+// This rounds up, so that three triplets reach the next beat and don't stop just short of it.
+fn length_in_nanos(note: Note) -> Int {
+  claim if succeeds { result == nanos_of(note) and result >= nanos_per_ms }
+
+  top = i128(nanos_per_minute) * note.beats.top * note.tempo.bottom
+  bottom = i128(note.beats.bottom) * note.tempo.top
+  nanos = Int.of((top + bottom - 1) / bottom) else fail too_long(note)
+  if nanos < nanos_per_ms {
+    fail Problem { source_line: note.source_line, message: "a note lasts less than a millisecond" }
+  }
+
+  nanos
+}
+
+fn too_long(note: Note) -> Problem {
+  Problem { source_line: note.source_line, message: "the song would last for centuries" }
+}
