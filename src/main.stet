@@ -5,10 +5,12 @@ import ./cues
 import ./notation
 import ./problem { Problem }
 import ./timeline
+import ./unfold
 
 // Makes a sing-along animation from a song's syllables and their lengths.
 data Options {
-  song: cli.File?,  // the song, or standard input if it's left out
+  song: cli.File?,                             // the song, or standard input if it's left out
+  max_notes: Size = unfold.default_max_notes,  // stop if the song unfolds to more notes than this
 }
 
 Options is cli.Cli { song as "SONG" }
@@ -16,7 +18,8 @@ Options is cli.Cli { song as "SONG" }
 fn run(options: Options) {
   bytes = io.reader_or_stdin(options.song?.path()).read_all()
   text = bytes.utf8() else fail Problem { source_line: none, message: "the song isn't UTF-8 text" }
-  syllables = timeline.time_notes(notation.read_song(text).notes, 0)
+  notes = unfold.unfold(notation.read_song(text), options.max_notes)
+  syllables = timeline.time_notes(notes, 0)
   io.write_stdout(cues.sheet(syllables))
 }
 

@@ -1,18 +1,17 @@
 // Reads a song's file. README.md describes the notation.
 import unicode
+import ./draft { Draft }
 import ./font { Lettering }
 import ./fraction { Fraction }
 import ./problem { Problem }
-import ./song { Lyric, Note }
+import ./song { Lyric, Mark, Note, Song }
 import ./tokens { Mistake }
-
-pub data Song { title: Lettering?, notes: List<Note> }
 
 type Reader {
   source_line: Int = 0,
   title: Lettering? = none,
   tempo: Fraction? = none,
-  notes: List<Note> = [],
+  draft: Draft = Draft(),
 }
 
 pub fn read_song(text: Str) -> Song {
@@ -24,7 +23,7 @@ pub fn read_song(text: Str) -> Song {
     }
   }
 
-  Song { title: reader.title, notes: reader.notes }
+  Song { title: reader.title, marks: reader.draft.finish() }
 }
 
 fn Reader.read_line(edit self, line: Str) {
@@ -42,20 +41,7 @@ fn read_tempo(text: Str) -> Fraction {
 }
 
 fn Reader.read_words(edit self, line: Str) {
-  for token in tokens.read_line(line) {
-    match token {
-      :syllable(lyric, beats) => @add_note(lyric, beats)
-      :rest(beats) => @add_note(none, beats)
-    }
-  }
-}
-
-fn Reader.add_note(edit self, take lyric: Lyric?, beats: Fraction?) {
+  if line.is_empty() { return }
   tempo = @tempo else fail Mistake { message: "put a line such as \"tempo: 90\" before the words" }
-  @notes.push(Note {
-    lyric,
-    beats: beats else Fraction { top: 1 },
-    tempo,
-    source_line: @source_line,
-  })
+  @draft.add_line(tokens.read_line(line), tempo, @source_line)
 }

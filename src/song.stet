@@ -9,3 +9,9 @@ pub data Lyric { lettering: Lettering, ending: Ending }
 
 // A note with no lyric is a rest. The tempo is in beats per minute.
 pub data Note { lyric: Lyric?, beats: Fraction, tempo: Fraction, source_line: Int }
+
+pub type Times = Int where it >= 2
+pub type Mark = note(Note) | repeat_start | repeat_end(Times)
+
+// Every repeat is closed, and holds at least one note.
+pub data Song { title: Lettering?, marks: List<Mark> }

@@ -1,7 +1,8 @@
 import ./notation
+import ./unfold
 
 fn starts(text: Str) -> List<Int> {
-  time_notes(notation.read_song(text).notes, 0).map(syllable => syllable.start)
+  time_notes(unfold.unfold(notation.read_song(text)), 0).map(syllable => syllable.start)
 }
 
 expect starts("tempo: 120\na b(2) _(1/2) c d") == [0, 500, 1750, 2250]

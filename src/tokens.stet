@@ -1,10 +1,14 @@
-// Splits one line of a song's words into syllables and rests.
+// Splits one line of a song's words into syllables, rests and repeat signs.
 import unicode
 import ./font { Lettering }
 import ./fraction { Fraction }
-import ./song { Lyric }
+import ./song { Lyric, Times }
 
-pub type Token = syllable(lyric: Lyric, beats: Fraction?) | rest(beats: Fraction?)
+pub type Token =
+  | syllable(lyric: Lyric, beats: Fraction?)
+  | rest(beats: Fraction?)
+  | repeat_start
+  | repeat_end(Times)
 
 // A mistake whose line number the caller knows.
 pub data Mistake { message: Text }
@@ -14,6 +18,12 @@ pub fn read_line(line: Str) -> List<Token> {
   for word in unicode.words(line) {
     if word == "|" {
       continue  // Bar lines only help the typist to count.
+    } else if word == "|:" {
+      tokens.push(:repeat_start)
+    } else if word.starts_with(":|") {
+      tokens.push(read_repeat_end(word))
+    } else if word.has('|') {
+      fail Mistake { message: "the bar line or repeat sign in \"{word}\" needs spaces around it" }
     } else if word.starts_with("_") {
       tokens.push(read_rest(word))
     } else {
@@ -22,6 +32,12 @@ pub fn read_line(line: Str) -> List<Token> {
   }
 
   tokens
+}
+
+fn read_repeat_end(word: Str) -> Token {
+  if word == ":|" { return :repeat_end(2) }
+  if word.strip_prefix(":|x")?.to_int() is some(times) and times >= 2 { return :repeat_end(times) }
+  fail Mistake { message: "a repeat ends with :| to be sung twice, or :|x3 for three times" }
 }
 
 fn read_rest(word: Str) -> Token {

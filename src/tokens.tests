@@ -3,6 +3,8 @@ fn summary(line: Str) -> Text {
     .map(token => match token {
       :syllable(lyric, beats) => "{lyric.lettering.text}{length(beats)} {lyric.ending}"
       :rest(beats) => "rest{length(beats)}"
+      :repeat_start => "start"
+      :repeat_end(times) => "{times} times"
     })
     .join("; ")
 }
@@ -19,6 +21,7 @@ expect summary("lit-tle star(2), | _") == "lit mid_word; tle word; star,=2/1 wor
 expect summary("star,(2) _(1/2)") == "star,=2/1 word; rest=1/2"
 expect summary("Rock(1.5)--a--bye") == "Rock-=15/10 mid_word; a- mid_word; bye word"
 expect summary("a- _ gain") == "a mid_word; rest; gain word"
+expect summary("|: |: la :| :|x3") == "start; start; la word; 2 times; 3 times"
 expect summary("(hush(2)) (now)") == "(hush)=2/1 word; (now) word"
 
 test "a slip that would change the timing is refused" {
@@ -34,3 +37,5 @@ test "a bad length is refused" {
 expect complaint("ba(2)by") == "a length ends a syllable, so \"ba(2)by\" needs a hyphen or a space"
 expect complaint("_2") == "\"_2\" isn't a rest, which looks like _ or _(2)"
 expect complaint("月") == "there's no stroke letter for \"月\" (U+6708)"
+expect complaint(":|x1") == "a repeat ends with :| to be sung twice, or :|x3 for three times"
+expect complaint("|:la") == "the bar line or repeat sign in \"|:la\" needs spaces around it"

@@ -1,0 +1,24 @@
+import ./notation
+
+fn sung(words: Str, max_notes: Size = 1000) -> Text {
+  notes = unfold(notation.read_song("tempo: 90\n{words}"), max_notes)
+  notes.map(note => note.lyric?.lettering.text else "_").join(" ")
+}
+
+expect sung("a |: b _ :| c") == "a b _ b _ c"
+expect sung("|: a |: b :|x3\nc :|") == "a b b b c a b b b c"
+expect sung("_ _") fails Problem { source_line: none, message: "the song has nothing to sing" }
+
+test "a repeat goes back to the tempo that it began with" {
+  notes = unfold(notation.read_song("tempo: 90\n|: a\ntempo: 60\nb :| c"))
+  expect notes.map(note => note.tempo.top) == [90, 60, 90, 60, 60]
+}
+
+test "a runaway repeat is stopped" {
+  expect sung("|: a :|x3", max_notes: 3) == "a a a"
+  words = each("|: a :|x4", "|: a :|x3 b", "|: a b :|x9223372036854775807")
+  expect sung(words, max_notes: 3) fails Problem {
+    source_line: none,
+    message: "the song unfolds to more than 3 notes. If it should, raise --max-notes",
+  }
+}
