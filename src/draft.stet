@@ -1,31 +1,88 @@
-// Builds a run of music from its tokens, and checks that its words and repeats are complete.
+// Builds a verse or a chorus from its tokens, and checks that its words and repeats are complete.
 import ./fraction { Fraction }
 import ./problem { Problem }
-import ./song { Lyric, Mark, Note }
-import ./tokens { Token }
+import ./song { Lyric, Mark, Note, Part }
+import ./tokens { Mistake, Token }
 
 pub type Draft {
   marks: List<Mark> = [],
   open_repeats: List<Int> = [],  // the source line of each |: that's waiting for its :|
   last_syllable: Size? = none,   // a position in marks
+  rhythm: List<Mark>? = none,    // what's left of a borrowed rhythm, with the next mark last
 }
 
 const one_beat = Fraction { top: 1 }
 
 pub fn Draft.new() -> Draft { Draft {} }
 
+pub fn Draft.is_empty(self) -> Bool { @marks.is_empty() and @rhythm is none }
+
+pub fn Draft.borrow_rhythm(edit self, part: Part) {
+  if not @is_empty() {
+    fail Mistake { message: "\"rhythm:\" goes once, between a heading and its words" }
+  }
+
+  @rhythm = part.marks.reversed()
+}
+
 pub fn Draft.add_line(edit self, line: [Token], tempo: Fraction, source_line: Int) {
-  for token in line { @add_token(token, tempo, source_line) }
+  for token in line {
+    timed: List<Token> = if edit @rhythm is some(rhythm) {
+      fit(token, edit rhythm)
+    } else {
+      [token]
+    }
+
+    for next in timed { @add_token(next, tempo, source_line) }
+  }
+
   @end_typed_line()
 }
 
-pub fn Draft.finish(self) -> List<Mark> {
+// Gives a syllable the length of the rhythm's next sung note, and the rests and signs around that.
+fn fit(token: Token, edit rhythm: List<Mark>) -> List<Token> {
+  :syllable(lyric, own_beats) = token else fail Mistake {
+    message: "this part's rests and repeats come with its rhythm, so leave them out",
+  }
+
+  var timed = List<Token>(), is_placed = false
+  while rhythm.last() is some(mark) and not (is_placed and is_sung(mark)) {
+    timed.push(match mark {
+      :note(note) if note.lyric is none => :rest(note.beats)
+      :note(note) => :syllable(lyric, own_beats else note.beats)
+      :repeat_start => :repeat_start
+      :repeat_end(times) => :repeat_end(times)
+    })
+
+    if is_sung(mark) { is_placed = true }
+    _ = rhythm.pop()
+  }
+
+  if not is_placed {
+    fail Mistake { message: "the rhythm has no note left for \"{lyric.lettering.text}\"" }
+  }
+
+  timed
+}
+
+fn is_sung(mark: Mark) -> Bool { mark is :note(note) and note.lyric is not none }
+
+pub fn Draft.finish(self, heading_line: Int) -> Part {
+  if @rhythm is some(rhythm) and rhythm.any(is_sung) {
+    missing = rhythm.count(is_sung).with_noun("more syllable", "more syllables")
+    fail Problem { source_line: heading_line, message: "this part's rhythm needs {missing}" }
+  }
+
+  if @marks.is_empty() {
+    fail Problem { source_line: heading_line, message: "this part is empty" }
+  }
+
   @check_word_is_finished()
   if @open_repeats.last() is some(source_line) {
     fail Problem { source_line, message: "this repeat has no :| to end it" }
   }
 
-  @marks
+  Part { marks: @marks }
 }
 
 fn Draft.add_token(edit self, token: Token, tempo: Fraction, source_line: Int) {

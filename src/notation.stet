@@ -4,13 +4,20 @@ import ./draft { Draft }
 import ./font { Lettering }
 import ./fraction { Fraction }
 import ./problem { Problem }
-import ./song { Lyric, Mark, Note, Song }
+import ./song { Part, Song }
 import ./tokens { Mistake }
+
+// A part's name, where it's written in a heading or in the order.
+type Name { text: Text, source_line: Int }
 
 type Reader {
   source_line: Int = 0,
   title: Lettering? = none,
   tempo: Fraction? = none,
+  order: List<Name> = [],
+  parts: List<Part> = [],
+  positions: Map<Text, Size> = Map(),  // of each finished part, by its name's key
+  heading: Name? = none,
   draft: Draft = Draft(),
 }
 
@@ -23,16 +30,65 @@ pub fn read_song(text: Str) -> Song {
     }
   }
 
-  Song { title: reader.title, marks: reader.draft.finish() }
+  reader.finish_part()
+  Song { title: reader.title, parts: reader.parts, order: reader.sung_order() }
 }
 
 fn Reader.read_line(edit self, line: Str) {
+  if line.strip_prefix("[")?.strip_suffix("]") is some(heading) {
+    @start_part(@read_name(heading))
+    return
+  }
+
   (key, value) = line.cut(':')
-  match (key.lower_ascii()[..], value) {
-    ("title", some(title)) => @title = tokens.letter(unicode.words(title).join(" "))
+  match (key.trim().lower_ascii()[..], value) {
+    ("title", some(title)) => @title = tokens.letter(single_spaced(title))
     ("tempo", some(tempo)) => @tempo = read_tempo(unicode.trim(tempo))
+    ("order", some(names)) => for name in names.split(',') { @order.push(@read_name(name)) }
+    ("rhythm", some(name)) => @draft.borrow_rhythm(@parts[@find_part(@read_name(name), "above")])
     else => @read_words(line)
   }
+}
+
+fn single_spaced(text: Str) -> Text { unicode.words(text).join(" ") }
+
+fn Reader.read_name(self, written: Str) -> Name {
+  text = single_spaced(written)
+  if text.is_empty() { fail Mistake { message: "a part's name is missing" } }
+  Name { text, source_line: @source_line }
+}
+
+fn Name.key(self) -> Text { unicode.name_key(@text) }
+
+fn Reader.start_part(edit self, take heading: Name) {
+  @finish_part()
+  if @positions.has(heading.key()) {
+    fail Mistake { message: "there's already a [{heading.text}]. To sing it again, use \"order:\"" }
+  }
+
+  @heading = heading
+}
+
+fn Reader.finish_part(edit self) {
+  if @heading is none and @draft.is_empty() { return }
+  if @heading is some(heading) { @positions[heading.key()] = @parts.size }
+  @parts.push(@draft.finish(@heading?.source_line else 1))
+  @draft = Draft()
+}
+
+fn Reader.find_part(self, name: Name, place: Str) -> Size {
+  @positions.get(name.key())
+    else fail Problem { source_line: name.source_line, message: "there's no [{name.text}] {place}" }
+}
+
+fn Reader.sung_order(self) -> List<Size> {
+  first = @order.first() else return List.filled_by(@parts.size, position => position)
+  if @positions.size < @parts.size {
+    message = "with an order, the song's first words need a heading, such as [verse 1]"
+    fail Problem { source_line: first.source_line, message }
+  }
+
+  @order.map(name => @find_part(name, "in the song"))
 }
 
 fn read_tempo(text: Str) -> Fraction {

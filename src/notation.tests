@@ -21,3 +21,31 @@ test "a word has to end before a repeat sign or the end of the song" {
   words = each("ba-", "ba- _", "ba-\n|: by :|", "|: ba- :| by")
   expect complaint("tempo: 90\n{words}") == "line 2: the word that stops at \"ba\" isn't finished"
 }
+
+test "mistakes in verses are explained" {
+  (text, message) = each(
+    ("[a]\nla\n[A]", "line 4: there's already a [A]. To sing it again, use \"order:\""),
+    ("[a]\n[b]\nla", "line 2: this part is empty"),
+    ("[ ]", "line 2: a part's name is missing"),
+    ("order: a, b\n[a]\nla", "line 2: there's no [b] in the song"),
+    (
+      "order: a\nla\n[a]\nla",
+      "line 2: with an order, the song's first words need a heading, such as [verse 1]",
+    ),
+    ("[a]\nrhythm: a", "line 3: there's no [a] above"),
+  )
+  expect complaint("tempo: 90\n{text}") == message
+}
+
+test "words have to fit a borrowed rhythm" {
+  (text, message) = each(
+    ("rhythm: a\ndo", "line 4: this part's rhythm needs 1 more syllable"),
+    ("rhythm: a\ndo re mi", "line 6: the rhythm has no note left for \"mi\""),
+    (
+      "rhythm: a\ndo _",
+      "line 6: this part's rests and repeats come with its rhythm, so leave them out",
+    ),
+    ("do\nrhythm: a", "line 6: \"rhythm:\" goes once, between a heading and its words"),
+  )
+  expect complaint("tempo: 90\n[a]\nla _ la\n[b]\n{text}") == message
+}

@@ -13,5 +13,8 @@ pub data Note { lyric: Lyric?, beats: Fraction, tempo: Fraction, source_line: In
 pub type Times = Int where it >= 2
 pub type Mark = note(Note) | repeat_start | repeat_end(Times)
 
-// Every repeat is closed, and holds at least one note.
-pub data Song { title: Lettering?, marks: List<Mark> }
+// A verse or a chorus. Each of its repeats is closed, and holds at least one note.
+pub data Part { marks: List<Mark> }
+
+// `order` holds positions in `parts`, as they're sung.
+pub data Song { title: Lettering?, parts: List<Part>, order: List<Size> }

@@ -6,9 +6,15 @@ import ./song { Mark, Note, Song }
 pub const default_max_notes = 100_000
 
 pub fn unfold(song: Song, max_notes: Size = default_max_notes) -> List<Note> {
-  notes = unfold_repeats(song.marks, max_notes) else {
-    message = "the song unfolds to more than {max_notes} notes. If it should, raise --max-notes"
-    fail Problem { source_line: none, message }
+  var notes = List<Note>()
+  for position in song.order {
+    var part = unfold_repeats(song.parts[position].marks, max_notes - notes.size) else {
+      message = "the song unfolds to more than {max_notes} notes. If it should, raise --max-notes"
+      fail Problem { source_line: none, message }
+    }
+
+    mark_last_syllable(edit part)
+    notes.append(part)
   }
 
   if notes.all(note => note.lyric is none) {
@@ -16,6 +22,11 @@ pub fn unfold(song: Song, max_notes: Size = default_max_notes) -> List<Note> {
   }
 
   notes
+}
+
+fn mark_last_syllable(edit part: List<Note>) {
+  edit last = part.last_where(note => note.lyric is not none) else return
+  if edit last.lyric is some(lyric) { lyric.ending = :part }
 }
 
 // Returns none if there would be more notes than there's room for.

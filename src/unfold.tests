@@ -22,3 +22,22 @@ test "a runaway repeat is stopped" {
     message: "the song unfolds to more than 3 notes. If it should, raise --max-notes",
   }
 }
+
+expect sung("a\n[one]\nb\n[two]\nc") == "a b c"
+
+expect sung("order: Verse  1, chorus\norder: chorus\n[chorus]\nc\n[verse 1]\nv\n[spare]\ns")
+  == "v c c"
+
+test "a verse borrows another's lengths, rests and repeats" {
+  text = "tempo: 90\n[one]\n_(4) |: a(2) b(3) _ :|\n[two]\nrhythm: one\ntempo: 60\nx-y(5)"
+  notes = unfold(notation.read_song(text))[7..]
+  expect notes.map(note => "{note.lyric?.lettering.text else "_"}{note.beats.top}").join(" ")
+    == "_4 x2 y5 _1 x2 y5 _1"
+  expect notes.all(note => note.tempo.top == 60)
+}
+
+test "a part ends only on the last time through its repeat" {
+  notes = unfold(notation.read_song("tempo: 90\n|: a-b c\nd :| _"))
+  expect notes.filter_map(note => note.lyric?.ending.name).join(" ")
+    == "mid_word word typed_line typed_line mid_word word typed_line part"
+}
