@@ -18,7 +18,7 @@ fn refusal(exit_code: u8, message: Str) -> CommandResult {
 test "the cue sheet says what happens when" with scenarios {
   with_tool(() => {
     expect run_command("hush.song")
-      == CommandResult { stdout: "0:00.000 Hush,\n0:01.000 ba\n0:02.000 by.\n" }
+      == CommandResult { stdout: "Hush, baby.\n  0:00.000 Hush,\n  0:01.000 ba\n  0:02.000 by.\n" }
   })
 }
 

@@ -19,7 +19,7 @@ expect_text() {
 }
 
 printf 'tempo: 60\nla\n' > in
-printf '0:00.000 la\n' > expected
+printf 'la\n  0:00.000 la\n' > expected
 expect_exit 0 "$PROGRAM" in
 diff expected out
 

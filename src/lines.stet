@@ -1,0 +1,122 @@
+// Breaks a song into lines. Every choice of breaks has a cost, and the cheapest for the whole song
+// wins, so an early line may give up a word to let a later one end on its phrase.
+import ./font
+import ./phrasing { Strength }
+import ./timeline { Syllable }
+
+// The syllables from `first` up to `end`, which isn't included.
+pub data Line { first: Size, end: Size } where first < end
+
+// The room that a syllable takes, with the gap that follows a word.
+pub fn advance(syllable: Syllable) -> Int {
+  syllable.lettering.width + if syllable.ending == :mid_word { 0 } else { font.word_gap }
+}
+
+// The lines hold each of `count` syllables once, in order.
+pub spec fn covers(lines: [Line], count: Int) -> Bool {
+  (lines.last()?.end else 0) == count
+    and every at, line in lines {
+      line.first == if at == 0 { 0 } else { lines[at - 1].end }
+    }
+    and every line in lines { line.end <= count }
+}
+
+pub spec fn can_break_before(syllables: [Syllable], at: Int) -> Bool {
+  not (0 < at < syllables.size and syllables[at - 1].ending == :mid_word)
+}
+
+spec fn fits_or_is_one_word(syllables: [Syllable], first: Int, end: Int, max_width: Int) -> Bool {
+  0 <= first < end <= syllables.size
+    and (syllables[first..end].sum(syllable => advance(syllable)) <= max_width
+      or every at in first + 1..end { not can_break_before(syllables, at) })
+}
+
+pub type Width = Size where it >= 1
+
+// Where a line should end, and the cost of that line and all those after it.
+type Choice { end: Size, cost: Int }
+
+pub fn break_lines(syllables: [Syllable], max_width: Width) -> List<Line> {
+  claim covers(result, syllables.size)
+  claim every line in result { can_break_before(syllables, line.end) }
+  claim every line in result {
+    fits_or_is_one_word(syllables, line.first, line.end, max_width)
+  }
+
+  var choices: List<Choice?> = List.filled(syllables.size, none)
+  for first in reverse 0..syllables.size {
+    invariant choices.size == syllables.size
+    invariant every at, chosen in choices {
+      if chosen is some(choice) {
+        can_break_before(syllables, choice.end)
+          and fits_or_is_one_word(syllables, at, choice.end, max_width)
+      }
+    }
+
+    if first == 0 or syllables[first - 1].ending != :mid_word {
+      choices[first] = choose_end(syllables, first, choices, max_width)
+    }
+  }
+
+  var lines = List<Line>(), first = 0
+  while first < syllables.size {
+    invariant first <= syllables.size and covers(lines, first)
+
+    choice = choices[first] else panic("every word has a choice, and every line starts at a word")
+    lines.push(Line { first, end: choice.end })
+    first = choice.end
+  }
+
+  lines
+}
+
+// Finds the best line that starts at `first`, given the choices for the words after it.
+fn choose_end(syllables: [Syllable], first: Size, later: [Choice?], max_width: Width) -> Choice? {
+  require first < syllables.size
+  claim if result is some(choice) {
+    can_break_before(syllables, choice.end)
+      and fits_or_is_one_word(syllables, first, choice.end, max_width)
+  }
+
+  var best: Choice? = none, width = 0, passed_cost = 0
+  for at in first..syllables.size {
+    invariant width == syllables[first..at].sum(syllable => advance(syllable))
+    invariant if best is some(choice) {
+      can_break_before(syllables, choice.end)
+        and fits_or_is_one_word(syllables, first, choice.end, max_width)
+    } else {
+      every inside in first + 1..at + 1 { not can_break_before(syllables, inside) }
+    }
+
+    last = syllables[at]
+    end = at + 1
+    width += advance(last)
+    if end < syllables.size and last.ending == :mid_word { continue }
+    if width > max_width and best is not none { break }
+
+    is_forced = end == syllables.size or phrasing.ends_stanza(last, syllables[end])
+    strength = if is_forced { 100 } else { phrasing.strength(last, syllables[end]) }
+    cost = passed_cost + slack_cost(width, max_width) + break_cost(strength) + cost_from(later, end)
+    if best is not some(earlier) or cost <= earlier.cost { best = Choice { end, cost } }
+    if is_forced { break }
+    passed_cost += run_on_cost(strength)
+  }
+
+  best
+}
+
+fn cost_from(choices: [Choice?], first: Size) -> Int {
+  if first == choices.size { return 0 }
+  choices[first]?.cost else panic("later words are chosen for first")
+}
+
+// Squaring the unused share of a line favors lines of even length.
+fn slack_cost(width: Int, max_width: Width) -> Int {
+  percent = max(max_width - width, 0) * 100 / max_width
+  percent * percent / 100
+}
+
+fn break_cost(strength: Strength) -> Int { 3 * (100 - strength) }
+
+// The cost of carrying on past the clear end of a phrase.
+fn run_on_cost(strength: Strength) -> Int { 2 * max(strength - 50, 0) }

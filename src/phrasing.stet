@@ -1,0 +1,38 @@
+// Judges where the music's phrases end.
+import ./timeline { Syllable }
+
+pub const long_pause = 4000
+
+// How clearly a phrase ends, from not at all to beyond doubt.
+pub type Strength = Int where 0 <= it <= 100
+
+pub fn is_long_pause(before: Syllable, after: Syllable) -> Bool {
+  after.start - before.end >= long_pause
+}
+
+// A stanza is what's sung in one go. It starts on a new line, and on a new page if there's time.
+pub fn ends_stanza(last: Syllable, next: Syllable) -> Bool {
+  last.ending == :part or is_long_pause(last, next)
+}
+
+// Adds up the signs that a phrase ends between two words.
+pub fn strength(last: Syllable, next: Syllable) -> Strength {
+  silence = next.start - last.end
+  rest = if 4 * silence >= 3 * last.beat { 70 } else if silence > 0 { 50 } else { 0 }
+  is_held = 5 * (last.end - last.start) >= 7 * max(next.end - next.start, last.beat)
+  held_note = if is_held { 25 } else { 0 }
+  typed_line = if last.ending == :typed_line { 60 } else { 0 }
+  min(rest + held_note + typed_line + punctuation(last.lettering.text), 100)
+}
+
+fn punctuation(text: Str) -> Strength {
+  match text.char_list().last_where(c => c is not '"' | '”' | '“' | '»' | '\'' | '’' | ')') {
+    some('.' | '!' | '?' | '…') => 70
+    some(';' | ':' | '—' | '–') => 55
+    some(',') => 40
+    else => 0
+  }
+}
+
+expect punctuation("night!”") == 70
+expect punctuation("singin'") == 0
