@@ -1,18 +1,30 @@
-// The cue sheet, which says in plain text what happens when.
-import ./lines { Line }
+// Describes a show in plain text: what happens when, and which lines are late.
+import ./show { Show }
 import ./timeline { Syllable }
 
-pub fn sheet(syllables: [Syllable], song_lines: [Line]) -> Text {
-  var text = ""
-  for line in song_lines {
-    sung = syllables[line.first..line.end]
-    text.add("{words(sung)}\n")
+pub fn sheet(show: Show) -> Text {
+  var text = "", page = 0
+  for at, line in show.lines {
+    showing = show.showings[at]
+    if showing.row == 0 {
+      page += 1
+      text.add("page {page}\n")
+    }
+
+    sung = show.syllables_of(line)
+    text.add("  {clock(showing.shown)} to {clock(showing.leaves)}  {words(sung)}\n")
     for syllable in sung {
-      text.add("  {clock(syllable.start)} {syllable.lettering.text}\n")
+      text.add("    {clock(syllable.start)}  {syllable.lettering.text}\n")
     }
   }
 
   text
+}
+
+pub fn warning(show: Show, late_line: Int) -> Text {
+  sung = show.syllables_of(show.lines[late_line])
+  place = "line {sung[0].source_line}: \"{words(sung)}\" at {clock(sung[0].start)}"
+  "{place} is shown {seconds(show.reading_time(late_line))} ahead, not {seconds(show.lead)}"
 }
 
 pub fn words(syllables: [Syllable]) -> Text {
@@ -28,5 +40,7 @@ pub fn words(syllables: [Syllable]) -> Text {
 fn clock(ms: Int) -> Text {
   "{ms / 60_000}:{(ms / 1000 % 60).zero_pad(2)}.{(ms % 1000).zero_pad(3)}"
 }
+
+fn seconds(ms: Int) -> Text { "{F64(ms) / 1000.0}s" }
 
 expect clock(65_040) == "1:05.040"

@@ -2,17 +2,17 @@ import cli
 import io
 import system
 import ./cues
-import ./lines
 import ./notation
 import ./problem { Problem }
 import ./screen
-import ./timeline
+import ./show
 import ./unfold
 
 // Makes a sing-along animation from a song's syllables and their lengths.
 data Options {
   song: cli.File?,                             // the song, or standard input if it's left out
   rows: screen.Rows = screen.default_rows,     // lines on a page; fewer give larger letters
+  lead: Duration = 2s,                         // how long before it's sung each line should be up
   max_notes: Size = unfold.default_max_notes,  // stop if the song unfolds to more notes than this
 }
 
@@ -22,9 +22,12 @@ fn run(options: Options) {
   bytes = io.reader_or_stdin(options.song?.path()).read_all()
   text = bytes.utf8() else fail Problem { source_line: none, message: "the song isn't UTF-8 text" }
   notes = unfold.unfold(notation.read_song(text), options.max_notes)
-  syllables = timeline.time_notes(notes, 0)
-  song_lines = lines.break_lines(syllables, screen.line_width(options.rows))
-  io.write_stdout(cues.sheet(syllables, song_lines))
+  planned = show.plan(notes, options.rows, options.lead.ms())
+  for line in planned.late_lines() {
+    io.print_error("bouncing-dot: warning: {cues.warning(planned, line)}")
+  }
+
+  io.write_stdout(cues.sheet(planned))
 }
 
 fn report(exit_code: u8, message: Str) -> u8 {

@@ -16,9 +16,28 @@ fn refusal(exit_code: u8, message: Str) -> CommandResult {
 }
 
 test "the cue sheet says what happens when" with scenarios {
+  sheet = """
+    page 1
+      0:00.000 to 0:10.200  Hush, baby.
+        0:05.000  Hush,
+        0:06.000  ba
+        0:07.000  by.
+
+    """
   with_tool(() => {
-    expect run_command("hush.song")
-      == CommandResult { stdout: "Hush, baby.\n  0:00.000 Hush,\n  0:01.000 ba\n  0:02.000 by.\n" }
+    expect run_command("hush.song") == CommandResult { stdout: sheet }
+  })
+}
+
+test "a line that can't be shown early enough is reported" with scenarios {
+  quick = "tempo: 60\n[a]\nOne\n[b]\ntwo(1.5)\n[c]\nthree"
+  with_tool(() => {
+    late = run_command("--rows 2", input: quick)
+    expect late.exit_code == 0 and late.stdout.contains("three")
+    expect late.stderr
+      == "bouncing-dot: warning: line 7: \"three\" at 0:07.500 is shown 1.5s ahead, not 2s\n"
+    expect run_command("--rows 2 --lead 1.5s", input: quick).stderr == ""
+    expect run_command("--rows 3 --lead 30s", input: quick).stderr == ""
   })
 }
 

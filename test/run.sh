@@ -19,7 +19,7 @@ expect_text() {
 }
 
 printf 'tempo: 60\nla\n' > in
-printf 'la\n  0:00.000 la\n' > expected
+printf 'page 1\n  0:00.000 to 0:07.200  la\n    0:05.000  la\n' > expected
 expect_exit 0 "$PROGRAM" in
 diff expected out
 

@@ -1,0 +1,68 @@
+// The plan of the whole animation, which the SVG and the cue sheet are both written from.
+import ./lines { Line }
+import ./pages { Showing, Span }
+import ./phrasing
+import ./screen { Rows }
+import ./song { Note }
+import ./timeline { Syllable }
+
+// `lead` is how long before it's sung each line is due. There's a showing for each line.
+pub type Show {
+  pub readonly rows: Rows,
+  pub readonly lead: Size,
+  pub readonly syllables: List<Syllable>,
+  pub readonly lines: List<Line>,
+  pub readonly showings: List<Showing>,
+}
+  claim lines.covers(@lines, @syllables.size) and @showings.size == @lines.size
+  // No line breaks inside a word.
+  claim every line in @lines { lines.can_break_before(@syllables, line.end) }
+  // Nobody has to sing a syllable that they can't see.
+  claim every at, line in @lines {
+    every sung in line.first..line.end {
+      @showings[at].shown <= @syllables[sung].start and @syllables[sung].end <= @showings[at].leaves
+    }
+  }
+
+pub fn plan(notes: [Note], rows: Rows, lead: Size) -> Show {
+  syllables = timeline.time_notes(notes, intro: pages.notice(lead))
+  song_lines = lines.break_lines(syllables, screen.line_width(rows))
+  showings = pages.schedule(spans_of(syllables, song_lines), rows, lead)
+  Show { rows, lead, syllables, lines: song_lines, showings }
+}
+
+fn spans_of(syllables: [Syllable], song_lines: [Line]) -> List<Span> {
+  proved require timeline.in_order(syllables) and lines.covers(song_lines, syllables.size)
+  claim pages.in_order(result) and result.size == song_lines.size
+  claim every at, line in song_lines {
+    result[at].start == syllables[line.first].start
+      and result[at].end == syllables[line.end - 1].end
+  }
+
+  song_lines.map(line => {
+    last = syllables[line.end - 1]
+    ends_stanza = line.end == syllables.size or phrasing.ends_stanza(last, syllables[line.end])
+    Span { start: syllables[line.first].start, end: last.end, ends_stanza }
+  })
+}
+
+pub fn Show.syllables_of(self, line: Line) -> [Syllable] { @syllables[line.first..line.end] }
+
+// How long the line at this position is fully visible before it's sung.
+pub fn Show.reading_time(self, at: Int) -> Int {
+  @syllables[@lines[at].first].start - @showings[at].shown
+}
+
+// The positions of the lines that can't be shown early enough.
+pub fn Show.late_lines(self) -> List<Int> {
+  claim every at, line in @lines {
+    result.has(at) == (@showings[at].shown + @lead > @syllables[line.first].start)
+  }
+
+  var late = List<Int>()
+  for at in 0..@lines.size {
+    if @reading_time(at) < @lead { late.push(at) }
+  }
+
+  late
+}
