@@ -1,4 +1,6 @@
 // The plan of the whole animation, which the SVG and the cue sheet are both written from.
+import ./countdown { Countdown }
+import ./dot { Hop }
 import ./lines { Line }
 import ./pages { Showing, Span }
 import ./phrasing
@@ -13,7 +15,10 @@ pub type Show {
   pub readonly syllables: List<Syllable>,
   pub readonly lines: List<Line>,
   pub readonly showings: List<Showing>,
+  pub readonly hops: List<Hop>,
+  pub readonly countdowns: List<Countdown>,
 }
+  claim dot.follows(@hops, @syllables)
   claim lines.covers(@lines, @syllables.size) and @showings.size == @lines.size
   // No line breaks inside a word.
   claim every line in @lines { lines.can_break_before(@syllables, line.end) }
@@ -28,7 +33,9 @@ pub fn plan(notes: [Note], rows: Rows, lead: Size) -> Show {
   syllables = timeline.time_notes(notes, intro: pages.notice(lead))
   song_lines = lines.break_lines(syllables, screen.line_width(rows))
   showings = pages.schedule(spans_of(syllables, song_lines), rows, lead)
-  Show { rows, lead, syllables, lines: song_lines, showings }
+  hops = dot.hops(syllables)
+  countdowns = countdown.countdowns(syllables)
+  Show { rows, lead, syllables, lines: song_lines, showings, hops, countdowns }
 }
 
 fn spans_of(syllables: [Syllable], song_lines: [Line]) -> List<Span> {
