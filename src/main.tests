@@ -1,5 +1,5 @@
 // These tests run the real main on a simulated machine.
-import server/scenarios { CommandResult, run_command }
+import server/scenarios { CommandResult, read_file, run_command }
 
 const hush = """
   title: Hush
@@ -25,7 +25,7 @@ test "the cue sheet says what happens when" with scenarios {
 
     """
   with_tool(() => {
-    expect run_command("hush.song") == CommandResult { stdout: sheet }
+    expect run_command("hush.song --cues") == CommandResult { stdout: sheet }
   })
 }
 
@@ -46,5 +46,26 @@ test "a mistake in the song exits with 1, and a missing file with 2" with scenar
     expect run_command("", input: "tempo: 60\nla ,")
       == refusal(1, "line 2: \",\" has a syllable with no letters")
     expect run_command("x") == refusal(2, "\"x\": no such file or folder")
+  })
+}
+
+test "the animation is printed or saved, but never over the song" with scenarios {
+  with_tool(() => {
+    printed = run_command("hush.song").stdout
+    expect printed.starts_with("<svg ") and printed.contains("<desc>Hush, baby.</desc>")
+    expect run_command("hush.song -o hush.svg") == CommandResult {}
+    expect read_file("hush.svg") == printed
+
+    expect run_command("hush.song -o ./hush.song") == refusal(2, "--out would overwrite the song")
+    expect run_command("-o hush.svg", input: "") == refusal(1, "the song has nothing to sing")
+    expect read_file("hush.song") == hush and read_file("hush.svg") == printed
+  })
+}
+
+test "the song's words are escaped" with scenarios {
+  with_tool(() => {
+    printed = run_command("", input: "title: Me & you\ntempo: 60\nR&B").stdout
+    expect printed.contains("<title>Me &amp; you</title>")
+      and printed.contains("<desc>R&amp;B</desc>")
   })
 }

@@ -4,7 +4,7 @@ import ./lines { Width }
 // These are in pixels.
 pub const width = 1280
 pub const height = 720
-const text_width = 1160
+pub const text_width = 1160
 
 // How many lines a page holds. With more, the letters would be too small to read across a room.
 pub type Rows = Int where 1 <= it <= 6
@@ -22,3 +22,9 @@ pub table zoom(rows: Rows) -> Int {
 
 // In the font's units.
 pub fn line_width(rows: Rows) -> Width { text_width * 100 / zoom(rows) }
+
+pub const center_y = 350
+const row_pitch = 216
+
+// The top of a row's capitals, in the font's units below center_y.
+pub fn row_y(row: Size, rows: Rows) -> Int { (2 * row + 1 - rows) * row_pitch / 2 }

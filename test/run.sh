@@ -20,7 +20,7 @@ expect_text() {
 
 printf 'tempo: 60\nla\n' > in
 printf 'page 1\n  0:00.000 to 0:07.200  la\n    0:05.000  la\n' > expected
-expect_exit 0 "$PROGRAM" in
+expect_exit 0 "$PROGRAM" in --cues
 diff expected out
 
 expect_exit 2 "$PROGRAM" missing
