@@ -53,6 +53,7 @@ test "the animation is printed or saved, but never over the song" with scenarios
   with_tool(() => {
     printed = run_command("hush.song").stdout
     expect printed.starts_with("<svg ") and printed.contains("<desc>Hush, baby.</desc>")
+    expect printed.count("id=\"dot\"") == 1 and printed.count("class=\"count\"") == 3
     expect run_command("hush.song -o hush.svg") == CommandResult {}
     expect read_file("hush.svg") == printed
 

@@ -3,9 +3,11 @@
 // Html doesn't allow a number in an animation's attributes, so this builds plain text. The song's
 // own words reach it only through `escaped`.
 import markup
+import ./countdown { Countdown, counts }
 import ./cues
+import ./dot { Hop }
 import ./font { Lettering }
-import ./placement { Frame, PlacedLine }
+import ./placement { Frame, PlacedLine, Point }
 import ./scenery
 import ./screen
 import ./show { Show }
@@ -13,6 +15,14 @@ import ./show { Show }
 const waiting_color = "#f4f5ff"
 const singing_color = "#ffd24d"
 const sung_color = "#8790cf"
+
+// In the font's units.
+const dot_radius = 18
+const resting_y = -27
+const hop_height = 64
+
+// In milliseconds.
+const dot_fade = 500
 
 pub fn draw(title: Lettering?, show: Show) -> Text {
   placed = List.filled_by(show.lines.size, at => placement.place_line(show, at))
@@ -26,9 +36,11 @@ pub fn draw(title: Lettering?, show: Show) -> Text {
 
     """
   if title is some(lettering) { svg.add(caption(lettering)) }
+  for count_in in show.countdowns { svg.add(draw_countdown(count_in)) }
 
   svg.add("<g transform=\"translate({screen.width / 2} {screen.center_y}) scale({zoom})\">\n")
   for at, line in placed { svg.add(draw_line(show, at, line)) }
+  svg.add(draw_dot(show, placed.flat_map(line => line.tops)))
   svg.add("</g>\n</g>\n</svg>\n")
   svg
 }
@@ -41,6 +53,7 @@ fn escaped(words: Str) -> Text {
 // Defines each letter that's used, once.
 fn glyph_paths(title: Lettering?, show: Show) -> Text {
   var used = Set<Char>()
+  for number in 1..=counts { used.extend(characters(numeral(number))) }
   if title is some(lettering) { used.extend(characters(lettering)) }
   for syllable in show.syllables { used.extend(characters(syllable.lettering)) }
   used.map(character => "<path id=\"g{Int(character)}\" d=\"{font.path(character)}\"/>\n").join("")
@@ -97,6 +110,85 @@ fn draw_line(show: Show, at: Int, placed: PlacedLine) -> Text {
   }
 
   text + "</g>\n"
+}
+
+// `tops` has the top center of every syllable in the song. The group slides from one to the next,
+// while the ball inside it goes up and down.
+fn draw_dot(show: Show, tops: [Point]) -> Text {
+  var travel = "", bounces = ""
+  for at, hop in show.hops {
+    from = tops[hop.from else hop.to]
+    to = tops[hop.to]
+    travel.add(during(hop, "values=\"{from.x} {from.y};{to.x} {to.y}\""))
+    bounces.add(during(hop, bounce(hop)))
+
+    if hop.from is none { travel.add(fade(1, hop.takes_off, hop.takes_off + dot_fade)) }
+    if show.hops.get(at + 1)?.from is none {
+      end = show.syllables[hop.to].end
+      travel.add(fade(0, end, end + dot_fade))
+    }
+  }
+
+  """
+    <g id="dot" opacity="0">
+    {travel}<g>
+    {bounces}<circle cy="{resting_y}" r="{3 * dot_radius}" fill="url(#glow)"/>
+    <circle id="ball" cy="{resting_y}" r="{dot_radius}" fill="{singing_color}"/>
+    </g>
+    </g>
+
+    """
+}
+
+// Each hop has its own start time, so no error can build up from one to the next.
+fn during(hop: Hop, movement: Str) -> Text {
+  timing = "begin=\"{hop.takes_off}ms\" dur=\"{hop.lands - hop.takes_off}ms\" fill=\"freeze\""
+  "<animateTransform attributeName=\"transform\" type=\"translate\" {movement} {timing}/>\n"
+}
+
+// These splines are the two halves of a parabola.
+const rising = ".333 .667 .667 1"
+const falling = ".333 0 .667 .333"
+
+fn bounce(hop: Hop) -> Text {
+  // A quick note gets a low hop, as it would from a real ball.
+  height = min(18 + (hop.lands - hop.takes_off) / 16, hop_height)
+  if hop.from is none {
+    "values=\"0 {-height};0 0\" calcMode=\"spline\" keySplines=\"{falling}\""
+  } else {
+    "values=\"0 0;0 {-height};0 0\" calcMode=\"spline\" keySplines=\"{rising};{falling}\""
+  }
+}
+
+// A row of numbered lanterns, which light up in turn and then go out.
+fn draw_countdown(count_in: Countdown) -> Text {
+  var text = ""
+  for count in 0..counts {
+    number = numeral(counts - count)
+    start = count_in.start + count * count_in.step
+    x = screen.width / 2 + 40 * (2 * count + 1 - counts)
+    text.add("""
+      <g class="count" opacity="0" fill="{sung_color}" transform="translate({x} 46) scale(.48)">
+      <set attributeName="fill" to="{singing_color}" begin="{start}ms"/>
+
+      """)
+    text.add(fade(1, count_in.start, count_in.start + count_in.step / 8))
+    text.add(fade(0, start + count_in.step * 3 / 4, start + count_in.step))
+    text.add("""
+      <circle r="62"/>
+      <g fill="none" stroke="#0b1133" stroke-width="11" transform="translate(0 {-font.capital_height / 2})">
+      {letters(number, -number.width / 2)}
+      </g>
+      </g>
+
+      """)
+  }
+
+  text
+}
+
+fn numeral(number: Int) -> Lettering {
+  Lettering("{number}") catch _ { panic("the font has every digit") }
 }
 
 // Fades the enclosing element in to an opacity of 1, or out to 0.
