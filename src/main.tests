@@ -1,5 +1,7 @@
 // These tests run the real main on a simulated machine.
-import server/scenarios { CommandResult, read_file, run_command }
+import server/scenarios { CommandResult, read_file, run_command, write_file }
+import ./model { Score, Step, Sung }
+import ./viewer { Seen }
 
 const hush = """
   title: Hush
@@ -68,5 +70,95 @@ test "the song's words are escaped" with scenarios {
     printed = run_command("", input: "title: Me & you\ntempo: 60\nR&B").stdout
     expect printed.contains("<title>Me &amp; you</title>")
       and printed.contains("<desc>R&amp;B</desc>")
+  })
+}
+
+type LeadSeconds = Int where 0 <= it <= 7
+
+test "the SVG of any song keeps every rule" (
+  steps: List<Step>,
+  rows: screen.Rows,
+  lead: LeadSeconds,
+) with scenarios {
+  score = Score(steps)
+  sung = score.sung(intro: 1000 * max(lead, 5))
+  with_tool(() => {
+    ran = run_command("--rows {rows} --lead {lead}s", input: score.text)
+    expect ran.exit_code == 0
+    seen = viewer.watch(ran.stdout)
+    expect_dot_on_every_beat(seen, sung)
+    expect_lines_whole_and_steady(seen, sung)
+    expect_late_lines_reported(seen, 1000 * lead, ran.stderr)
+    expect_countdown_after_each_pause(seen, sung)
+  })
+}
+
+fn expect_dot_on_every_beat(seen: Seen, sung: [Sung]) {
+  expect seen.syllables.map(drawn => (drawn.text, drawn.lights_up))
+    == sung.map(syllable => (syllable.text, syllable.start))
+  expect seen.landings.map(landing => landing.time) == sung.map(syllable => syllable.start)
+  for at, landing in seen.landings {
+    drawn = seen.syllables[at]
+    expect drawn.left < F64(landing.x) < drawn.right + 20.0
+    expect landing.y == seen.lines[drawn.line].y
+  }
+}
+
+fn expect_lines_whole_and_steady(seen: Seen, sung: [Sung]) {
+  for at, syllable in sung {
+    line = seen.syllables[at].line
+    expect syllable.ends_word or seen.syllables[at + 1].line == line
+    expect seen.lines[line].fades.shown <= syllable.start
+    expect seen.lines[line].fades.leaves >= syllable.end
+  }
+
+  for at, line in seen.lines {
+    for earlier in seen.lines[..at] {
+      expect (earlier.y - line.y).abs() > 100 or earlier.fades.gone <= line.fades.appears
+    }
+  }
+}
+
+fn expect_late_lines_reported(seen: Seen, lead: Int, warnings: Str) {
+  var late = List<Text>()
+  for line in seen.syllables.chunks_by(drawn => drawn.line) {
+    if line[0].lights_up - seen.lines[line[0].line].fades.shown < lead {
+      late.push(line.map(drawn => drawn.text).join(""))
+    }
+  }
+
+  expect warnings.lines().map(warning => warning.split('"').list()[1].replace(" ", "")) == late
+}
+
+fn expect_countdown_after_each_pause(seen: Seen, sung: [Sung]) {
+  var counts = seen.counts[..], silent_since = 0
+  for syllable in sung {
+    if syllable.start - silent_since >= 4000 {
+      expect counts.first_items(3).map(count => count.text) == ["3", "2", "1"]
+      step = syllable.start - counts[2].lights_up
+      for at, count in counts[..3] {
+        expect count.fades.appears >= silent_since
+        expect count.lights_up == syllable.start - (3 - at) * step
+        expect count.fades.gone == count.lights_up + step
+      }
+
+      counts = counts[3..]
+    }
+
+    silent_since = syllable.end
+  }
+
+  expect counts.is_empty()
+}
+
+const twinkle: [u8] = embed "../songs/twinkle.song"
+const frere_jacques: [u8] = embed "../songs/frere-jacques.song"
+
+test "the sample songs break at their phrases, and no line is late" with scenarios {
+  (song, phrase) = each((twinkle, "how I wonder what you are!"), (frere_jacques, "Brother John?"))
+  with_tool(() => {
+    write_file("sample.song", song)
+    ran = run_command("sample.song")
+    expect ran.stderr == "" and ran.stdout.contains("<desc>{phrase}</desc>")
   })
 }
