@@ -28,6 +28,10 @@ pub type Show {
       @showings[at].shown <= @syllables[sung].start and @syllables[sung].end <= @showings[at].leaves
     }
   }
+  // No line is drawn over another.
+  claim every j, later in @showings {
+    every earlier in @showings[..j] { earlier.row != later.row or earlier.gone <= later.appears }
+  }
 
 pub fn plan(notes: [Note], rows: Rows, lead: Size) -> Show {
   syllables = timeline.time_notes(notes, intro: pages.notice(lead))

@@ -35,7 +35,8 @@ spec fn sung_count(notes: [Note]) -> Int { notes.count(note => note.lyric is not
 pub fn time_notes(notes: [Note], intro: Size) -> List<Syllable> {
   claim if succeeds { in_order(result) }
 
-  // Each sung note becomes one syllable, which starts when the notes before it have had their time.
+  // Each sung note becomes one syllable, which starts when the notes before it have had their time,
+  // and lasts for its own.
   claim if succeeds { result.size == sung_count(notes) }
   claim if succeeds {
     every at in 0..notes.size { is_timed(notes, at, intro, result) }
@@ -72,6 +73,7 @@ spec fn is_timed(notes: [Note], at: Int, intro: Int, syllables: [Syllable]) -> B
   syllable.lettering == lyric.lettering
     and syllable.ending == lyric.ending
     and syllable.start == intro + notes[..at].sum(note => nanos_of(note)) / nanos_per_ms
+    and syllable.end == intro + notes[..at + 1].sum(note => nanos_of(note)) / nanos_per_ms
 }
 
 // This rounds up, so that three triplets reach the next beat and don't stop just short of it.
