@@ -120,7 +120,7 @@ fn draw_dot(show: Show, tops: [Point]) -> Text {
     from = tops[hop.from else hop.to]
     to = tops[hop.to]
     travel.add(during(hop, "values=\"{from.x} {from.y};{to.x} {to.y}\""))
-    bounces.add(during(hop, bounce(hop)))
+    bounces.add(during(hop, bounce(hop, climb: max(from.y - to.y, 0))))
 
     if hop.from is none { travel.add(fade(1, hop.takes_off, hop.takes_off + dot_fade)) }
     if show.hops.get(at + 1)?.from is none {
@@ -150,9 +150,10 @@ fn during(hop: Hop, movement: Str) -> Text {
 const rising = ".333 .667 .667 1"
 const falling = ".333 0 .667 .333"
 
-fn bounce(hop: Hop) -> Text {
-  // A quick note gets a low hop, as it would from a real ball.
-  height = min(18 + (hop.lands - hop.takes_off) / 16, hop_height)
+fn bounce(hop: Hop, climb: Int) -> Text {
+  // A quick note gets a low hop, as it would from a real ball. A hop to a higher row needs more
+  // height, so that the dot comes down on its syllable and doesn't rise through it.
+  height = min(18 + (hop.lands - hop.takes_off) / 16, hop_height) + climb / 3
   if hop.from is none {
     "values=\"0 {-height};0 0\" calcMode=\"spline\" keySplines=\"{falling}\""
   } else {

@@ -1,0 +1,23 @@
+#!/bin/sh
+# Runs songs with the default largest number of notes through the built program, $PROGRAM.
+set -eu
+
+expect_count() {
+  found=$(grep -c -- "$2" "$1" || true)
+  [ "$found" = "$3" ] || { echo "expected $3 of '$2' in $1, but found $found"; exit 1; }
+}
+
+printf 'tempo: 90\n|: Hush, lit-tle ba-by, do not say a word. :|x10000\n' > repeats.song
+{ echo 'tempo: 90'; yes la- | head -n 99999; echo la; } > one-word.song
+{ echo 'tempo: 240'; seq 100000 | awk '{ print "[" $0 "]"; print "la" }'; } > parts.song
+
+for song in repeats one-word parts; do
+  "$PROGRAM" $song.song -o out.svg 2> $song.warnings
+  expect_count out.svg 'class="syllable"' 100000
+  "$PROGRAM" $song.song --cues -o $song.cues 2> /dev/null
+  expect_count $song.cues '^    ' 100000
+done
+
+expect_count repeats.warnings warning 0
+expect_count one-word.cues ' to ' 1
+expect_count parts.warnings warning 99996  # Only the first page is in time.
