@@ -78,7 +78,7 @@ fn choose_end(syllables: [Syllable], first: Size, later: [Choice?], max_width: W
       and fits_or_is_one_word(syllables, first, choice.end, max_width)
   }
 
-  var best: Choice? = none, width = 0, passed_cost = 0
+  var best: Choice? = none, width = 0, passed_cost = 0, clearest_passed: Strength = 0
   for at in first..syllables.size {
     invariant width == syllables[first..at].sum(syllable => advance(syllable))
     invariant if best is some(choice) {
@@ -96,10 +96,12 @@ fn choose_end(syllables: [Syllable], first: Size, later: [Choice?], max_width: W
 
     is_forced = end == syllables.size or phrasing.ends_stanza(last, syllables[end])
     strength = if is_forced { 100 } else { phrasing.strength(last, syllables[end]) }
-    cost = passed_cost + slack_cost(width, max_width) + break_cost(strength) + cost_from(later, end)
+    own_cost = passed_cost + slack_cost(width, max_width) + break_cost(strength, clearest_passed)
+    cost = own_cost + cost_from(later, end)
     if best is not some(earlier) or cost <= earlier.cost { best = Choice { end, cost } }
     if is_forced { break }
     passed_cost += run_on_cost(strength)
+    clearest_passed = max(clearest_passed, strength)
   }
 
   best
@@ -116,7 +118,10 @@ fn slack_cost(width: Int, max_width: Width) -> Int {
   percent * percent / 100
 }
 
-fn break_cost(strength: Strength) -> Int { 3 * (100 - strength) }
+// A weak break is worse still if the line has gone past a clearer one.
+fn break_cost(strength: Strength, clearest_passed: Strength) -> Int {
+  3 * (100 - strength) + 5 * max(clearest_passed - strength, 0)
+}
 
 // The cost of carrying on past the clear end of a phrase.
 fn run_on_cost(strength: Strength) -> Int { 2 * max(strength - 50, 0) }

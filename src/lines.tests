@@ -38,3 +38,8 @@ test "a word stays whole across a long pause or a typed line, and when it's too 
   expect broken("la la la la- _(8)\nla la la la").contains("lala")
   expect broken("la la-la-la-la-la-la-la-la-la-la la") == "la / lalalalalalalalalala / la"
 }
+
+test "a line doesn't join the tail of one phrase to the head of the next" {
+  expect broken("la la la la la la la la(2), la la la la la la la la")
+    == "la la la la / la la la la, / la la la la / la la la la"
+}

@@ -13,8 +13,8 @@ pub const default_rows = 4
 
 // The pixels in 100 of the font's units.
 pub table zoom(rows: Rows) -> Int {
-  1..=2 => 90
-  3     => 74
+  1..=2 => 80
+  3     => 70
   4     => 60
   5     => 49
   6     => 41
