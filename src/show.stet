@@ -32,6 +32,11 @@ pub type Show {
   claim every j, later in @showings {
     every earlier in @showings[..j] { earlier.row != later.row or earlier.gone <= later.appears }
   }
+  // A line is late only while it waits for the line that's a whole screenful before it.
+  claim every at, line in @lines {
+    @showings[at].shown + @lead <= @syllables[line.first].start
+      or (at >= @rows and @showings[at].shown <= @syllables[@lines[at - @rows].end - 1].end)
+  }
 
 pub fn plan(notes: [Note], rows: Rows, lead: Size) -> Show {
   syllables = timeline.time_notes(notes, intro: pages.notice(lead))

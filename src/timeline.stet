@@ -34,6 +34,7 @@ spec fn sung_count(notes: [Note]) -> Int { notes.count(note => note.lyric is not
 // Lengths are added up in nanoseconds, so that rounding each time to a millisecond causes no drift.
 pub fn time_notes(notes: [Note], intro: Size) -> List<Syllable> {
   claim if succeeds { in_order(result) }
+  claim if succeeds { result.all(syllable => syllable.start >= intro) }
 
   // Each sung note becomes one syllable, which starts when the notes before it have had their time,
   // and lasts for its own.
