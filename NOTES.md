@@ -8,6 +8,8 @@
 - **What is a long pause?** Four seconds or more with nothing sung.
 - **Which tempo holds when the song goes back?** The one written above the note, as on sheet music.
   So a chorus that slows at its end starts at full speed each time.
+- **Should a song's size be limited?** The spec gives no limit, but a mistyped repeat count could
+  use all of the machine's memory. So a run stops at 100,000 notes, and `--max-notes` lifts that.
 
 ## Rules that must always hold
 1. The dot lands on every sung syllable exactly once, in order.
@@ -16,3 +18,20 @@
 4. A line never disappears while we're singing it, and no other line is drawn over it.
 5. We get time to read each line before we sing it, or else the librarian is told which line is late.
 6. After a long pause we're counted in, and a countdown never runs while we're singing.
+
+## Other rules
+- The first note comes 5 seconds in, or after the lead if that's longer, and gets a countdown too.
+- A countdown is three beats of the coming tempo. Beats shorter than 0.4 s are counted in groups,
+  and those longer than 1.33 s in equal shares.
+- A new part or a long pause starts a new line, unless the pause is inside a word. The end of a
+  typed line is only a strong hint, like a rest, punctuation, a repeat sign or a held note.
+- A new part or a long pause also starts a new page, unless that would hurry one of its lines.
+- Pages turn a row at a time, from the top, up to 5 seconds ahead (or the lead, if that's longer).
+- A word that's too wide for the screen gets a line of its own, in smaller letters.
+- A borrowed rhythm doesn't bring its tempo. The syllables have to match its notes in number, and
+  one with its own length keeps that.
+- A part that `order:` leaves out isn't sung. Names and settings ignore case.
+- Only `title`, `tempo`, `order` and `rhythm` are settings. Any other line with a colon is sung.
+- These are refused: a syllable with no letter, a character with no stroke letter, and a note
+  shorter than a millisecond.
+- `-o` never overwrites the song that's named, and a run that fails leaves the old output alone.
