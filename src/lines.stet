@@ -45,7 +45,6 @@ pub fn break_lines(syllables: [Syllable], max_width: Width) -> List<Line> {
 
   var choices: List<Choice?> = List.filled(syllables.size, none)
   for first in reverse 0..syllables.size {
-    invariant choices.size == syllables.size
     invariant every at, chosen in choices {
       if chosen is some(choice) {
         can_break_before(syllables, choice.end)

@@ -54,18 +54,6 @@ pub fn schedule(spans: [Span], rows: Rows, lead: Size) -> List<Showing> {
   var needed_at: List<Int?> = List.filled(rows, none), page_end = 0
   spec arrived = showings
   for at in reverse 0..spans.size {
-    invariant showings.size == spans.size and needed_at.size == rows
-    invariant every i, showing in showings {
-      showing == Showing { ..arrived[i], leaves: showing.leaves, gone: showing.gone }
-        and spans[i].end <= showing.leaves <= showing.gone
-    }
-
-    invariant every j in 0..spans.size {
-      every i in at..j {
-        arrived[i].row != arrived[j].row or showings[i].gone <= arrived[j].appears
-      }
-    }
-
     // A row is next needed after the lines still to do have been sung, and before the rest appear.
     invariant every i in 0..at {
       if needed_at[arrived[i].row] is some(needed) { spans[i].end <= needed }

@@ -46,7 +46,6 @@ pub fn time_notes(notes: [Note], intro: Size) -> List<Syllable> {
   var syllables = List<Syllable>(), elapsed = 0
   for at, note in notes {
     invariant elapsed >= 0 and elapsed == notes[..at].sum(earlier => nanos_of(earlier))
-    invariant in_order(syllables)
     invariant every syllable in syllables { syllable.end <= intro + elapsed / nanos_per_ms }
     invariant syllables.size == sung_count(notes[..at])
     invariant every earlier in 0..at { is_timed(notes, earlier, intro, syllables) }
