@@ -39,6 +39,14 @@ pub type Show {
   }
 
 pub fn plan(notes: [Note], rows: Rows, lead: Size) -> Show {
+  claim succeeds == timeline.can_be_timed(notes)
+  claim if succeeds { result.rows == rows and result.lead == lead }
+
+  // The first note comes five seconds in, or after the lead if that's longer.
+  claim if succeeds {
+    timeline.keeps_time(result.syllables, notes, max(lead, 5000))
+  }
+
   syllables = timeline.time_notes(notes, intro: pages.notice(lead))
   song_lines = lines.break_lines(syllables, screen.line_width(rows))
   showings = pages.schedule(spans_of(syllables, song_lines), rows, lead)

@@ -23,25 +23,33 @@ pub spec fn in_order(syllables: [Syllable]) -> Bool {
 const nanos_per_ms = 1_000_000
 const nanos_per_minute = 60_000_000_000
 
+// The spec functions spell out their own numbers, so that a slip in a constant breaks a proof.
 spec fn nanos_of(note: Note) -> Int {
-  (nanos_per_minute * note.beats.top * note.tempo.bottom).ceil_div(
+  (60 * 1_000_000_000 * note.beats.top * note.tempo.bottom).ceil_div(
     note.beats.bottom * note.tempo.top
   )
 }
 
 spec fn sung_count(notes: [Note]) -> Int { notes.count(note => note.lyric is not none) }
 
+// Each sung note becomes one syllable, which starts when the notes before it have had their time,
+// and lasts for its own.
+pub spec fn keeps_time(syllables: [Syllable], notes: [Note], intro: Int) -> Bool {
+  syllables.size == sung_count(notes)
+    and every at in 0..notes.size { is_timed(notes, at, intro, syllables) }
+}
+
+// Every note lasts a millisecond or more, and all of them together less than 292 years.
+pub spec fn can_be_timed(notes: [Note]) -> Bool {
+  notes.all(note => nanos_of(note) >= 1_000_000) and notes.sum(note => nanos_of(note)) < 1 << 63
+}
+
 // Lengths are added up in nanoseconds, so that rounding each time to a millisecond causes no drift.
 pub fn time_notes(notes: [Note], intro: Size) -> List<Syllable> {
+  claim succeeds == can_be_timed(notes)
   claim if succeeds { in_order(result) }
   claim if succeeds { result.all(syllable => syllable.start >= intro) }
-
-  // Each sung note becomes one syllable, which starts when the notes before it have had their time,
-  // and lasts for its own.
-  claim if succeeds { result.size == sung_count(notes) }
-  claim if succeeds {
-    every at in 0..notes.size { is_timed(notes, at, intro, result) }
-  }
+  claim if succeeds { keeps_time(result, notes, intro) }
 
   var syllables = List<Syllable>(), elapsed = 0
   for at, note in notes {
@@ -68,12 +76,15 @@ pub fn time_notes(notes: [Note], intro: Size) -> List<Syllable> {
 }
 
 spec fn is_timed(notes: [Note], at: Int, intro: Int, syllables: [Syllable]) -> Bool {
-  lyric = notes.get(at)?.lyric else return true
+  written = notes.get(at) else return true
+  lyric = written.lyric else return true
   syllable = syllables.get(sung_count(notes[..at])) else return false
   syllable.lettering == lyric.lettering
     and syllable.ending == lyric.ending
-    and syllable.start == intro + notes[..at].sum(note => nanos_of(note)) / nanos_per_ms
-    and syllable.end == intro + notes[..at + 1].sum(note => nanos_of(note)) / nanos_per_ms
+    and syllable.start == intro + notes[..at].sum(note => nanos_of(note)) / 1_000_000
+    and syllable.end == intro + notes[..at + 1].sum(note => nanos_of(note)) / 1_000_000
+    and syllable.beat == (60_000 * written.tempo.bottom).ceil_div(written.tempo.top)
+    and syllable.source_line == written.source_line
 }
 
 // This rounds up, so that three triplets reach the next beat and don't stop just short of it.
