@@ -7,23 +7,44 @@ pub const counts = 3
 // Each count lasts `step`, and the singing starts as the last one ends.
 pub data Countdown { start: Int, step: Int }
 
-pub fn Countdown.end(self) -> Int { @start + counts * @step }
+spec fn end_of(countdown: Countdown) -> Int { countdown.start + 3 * countdown.step }
+
+spec fn follows_long_pause(syllables: [Syllable], at: Int) -> Bool {
+  (syllables.get(at)?.start else 0) - (syllables.get(at - 1)?.end else 0) >= 4000
+}
+
+// Three counts end as the syllable starts. They're slow enough to read, and are the syllable's own
+// beats unless those are too quick or too slow.
+spec fn leads_up_to(countdown: Countdown, syllable: Syllable) -> Bool {
+  end_of(countdown) == syllable.start
+    and 400 <= countdown.step <= 1333
+    and (countdown.step == syllable.beat or not 400 <= syllable.beat <= 1333)
+}
+
+// One countdown leads up to each syllable that follows four seconds of silence. There are no
+// others.
+pub spec fn counts_in(found: [Countdown], syllables: [Syllable]) -> Bool {
+  found.size == range_list(0, syllables.size).count(at => follows_long_pause(syllables, at))
+    and every at, syllable in syllables {
+      if follows_long_pause(syllables, at) {
+        any countdown in found { leads_up_to(countdown, syllable) }
+      }
+    }
+}
+
+// No countdown runs before the animation starts, or while anything is being sung.
+pub spec fn keep_to_silence(found: [Countdown], syllables: [Syllable]) -> Bool {
+  every countdown in found {
+    countdown.start >= 0 and every syllable in syllables {
+      syllable.end <= countdown.start or end_of(countdown) <= syllable.start
+    }
+  }
+}
 
 pub fn countdowns(syllables: [Syllable]) -> List<Countdown> {
   proved require timeline.in_order(syllables)
-
-  // A countdown leads up to every syllable that follows four seconds of silence.
-  claim every at, syllable in syllables {
-    syllable.start - (syllables.get(at - 1)?.end else 0) < 4000
-      or any countdown in result { countdown.step > 0 and countdown.end() == syllable.start }
-  }
-
-  // None runs while anything is being sung.
-  claim every countdown in result {
-    every syllable in syllables {
-      syllable.end <= countdown.start or countdown.end() <= syllable.start
-    }
-  }
+  claim counts_in(result, syllables)
+  claim keep_to_silence(result, syllables)
 
   var found = List<Countdown>()
   for at, syllable in syllables {
@@ -44,7 +65,8 @@ const longest_step = long_pause / counts
 // quick to read or too slow to fit in the pause.
 fn step_for(beat: Int) -> Int {
   require beat > 0
-  claim 0 < result <= longest_step
+  claim shortest_step <= result <= longest_step
+  claim if shortest_step <= beat <= longest_step { result == beat }
 
   if beat < shortest_step {
     shortest_step.round_up(beat)

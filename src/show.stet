@@ -18,7 +18,10 @@ pub type Show {
   pub readonly hops: List<Hop>,
   pub readonly countdowns: List<Countdown>,
 }
+  claim timeline.in_order(@syllables)
   claim dot.follows(@hops, @syllables)
+  claim countdown.counts_in(@countdowns, @syllables)
+  claim countdown.keep_to_silence(@countdowns, @syllables)
   claim lines.covers(@lines, @syllables.size) and @showings.size == @lines.size
   // No line breaks inside a word.
   claim every line in @lines { lines.can_break_before(@syllables, line.end) }
