@@ -21,9 +21,6 @@ const dot_radius = 18
 const resting_y = -27
 const hop_height = 64
 
-// In milliseconds.
-const dot_fade = 500
-
 pub fn draw(title: Lettering?, show: Show) -> Text {
   placed = List.filled_by(show.lines.size, at => placement.place_line(show, at))
   zoom = F64(screen.zoom(show.rows)) / 100.0
@@ -122,10 +119,10 @@ fn draw_dot(show: Show, tops: [Point]) -> Text {
     travel.add(during(hop, "values=\"{from.x} {from.y};{to.x} {to.y}\""))
     bounces.add(during(hop, bounce(hop, climb: max(from.y - to.y, 0))))
 
-    if hop.from is none { travel.add(fade(1, hop.takes_off, hop.takes_off + dot_fade)) }
+    if hop.from is none { travel.add(fade(1, hop.takes_off, hop.takes_off + dot.fade)) }
     if show.hops.get(at + 1)?.from is none {
       end = show.syllables[hop.to].end
-      travel.add(fade(0, end, end + dot_fade))
+      travel.add(fade(0, end, end + dot.fade))
     }
   }
 
