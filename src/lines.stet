@@ -31,6 +31,23 @@ spec fn fits_or_is_one_word(syllables: [Syllable], first: Int, end: Int, max_wid
       or every at in first + 1..end { not can_break_before(syllables, at) })
 }
 
+// No part ends among these syllables before the last, and no two words are four seconds apart.
+pub spec fn is_sung_in_one_go(syllables: [Syllable], first: Int, end: Int) -> Bool {
+  every at in first + 1..end { not must_break_before(syllables, at) }
+}
+
+spec fn must_break_before(syllables: [Syllable], at: Int) -> Bool {
+  0 < at < syllables.size
+    and can_break_before(syllables, at)
+    and (syllables[at - 1].ending == :part or syllables[at].start - syllables[at - 1].end >= 4000)
+}
+
+spec fn is_good_line(syllables: [Syllable], first: Int, end: Int, max_width: Int) -> Bool {
+  can_break_before(syllables, end)
+    and fits_or_is_one_word(syllables, first, end, max_width)
+    and is_sung_in_one_go(syllables, first, end)
+}
+
 pub type Width = Size where it >= 1
 
 // Where a line should end, and the cost of that line and all those after it.
@@ -38,18 +55,12 @@ type Choice { end: Size, cost: Int }
 
 pub fn break_lines(syllables: [Syllable], max_width: Width) -> List<Line> {
   claim covers(result, syllables.size)
-  claim every line in result { can_break_before(syllables, line.end) }
-  claim every line in result {
-    fits_or_is_one_word(syllables, line.first, line.end, max_width)
-  }
+  claim every line in result { is_good_line(syllables, line.first, line.end, max_width) }
 
   var choices: List<Choice?> = List.filled(syllables.size, none)
   for first in reverse 0..syllables.size {
     invariant every at, chosen in choices {
-      if chosen is some(choice) {
-        can_break_before(syllables, choice.end)
-          and fits_or_is_one_word(syllables, at, choice.end, max_width)
-      }
+      if chosen is some(choice) { is_good_line(syllables, at, choice.end, max_width) }
     }
 
     if first == 0 or syllables[first - 1].ending != :mid_word {
@@ -72,17 +83,14 @@ pub fn break_lines(syllables: [Syllable], max_width: Width) -> List<Line> {
 // Finds the best line that starts at `first`, given the choices for the words after it.
 fn choose_end(syllables: [Syllable], first: Size, later: [Choice?], max_width: Width) -> Choice? {
   require first < syllables.size
-  claim if result is some(choice) {
-    can_break_before(syllables, choice.end)
-      and fits_or_is_one_word(syllables, first, choice.end, max_width)
-  }
+  claim if result is some(choice) { is_good_line(syllables, first, choice.end, max_width) }
 
   var best: Choice? = none, width = 0, passed_cost = 0, clearest_passed: Strength = 0
   for at in first..syllables.size {
     invariant width == syllables[first..at].sum(syllable => advance(syllable))
+    invariant is_sung_in_one_go(syllables, first, at + 1)
     invariant if best is some(choice) {
-      can_break_before(syllables, choice.end)
-        and fits_or_is_one_word(syllables, first, choice.end, max_width)
+      is_good_line(syllables, first, choice.end, max_width)
     } else {
       every inside in first + 1..at + 1 { not can_break_before(syllables, inside) }
     }

@@ -25,11 +25,17 @@ pub type Show {
   claim lines.covers(@lines, @syllables.size) and @showings.size == @lines.size
   // No line breaks inside a word.
   claim every line in @lines { lines.can_break_before(@syllables, line.end) }
+  // A new part or a long pause starts a new line.
+  claim every line in @lines { lines.is_sung_in_one_go(@syllables, line.first, line.end) }
   // Nobody has to sing a syllable that they can't see.
   claim every at, line in @lines {
     every sung in line.first..line.end {
       @showings[at].shown <= @syllables[sung].start and @syllables[sung].end <= @showings[at].leaves
     }
+  }
+  // Each line has one of the screen's rows, and its fades run forward.
+  claim every showing in @showings {
+    showing.row < @rows and 0 <= showing.appears <= showing.shown and showing.leaves <= showing.gone
   }
   // No line is drawn over another.
   claim every j, later in @showings {
@@ -85,6 +91,9 @@ pub fn Show.late_lines(self) -> List<Int> {
   claim every at, line in @lines {
     result.has(at) == (@showings[at].shown + @lead > @syllables[line.first].start)
   }
+
+  claim every at in result { 0 <= at < @lines.size }
+  claim every i in 1..result.size { result[i - 1] < result[i] }
 
   var late = List<Int>()
   for at in 0..@lines.size {
