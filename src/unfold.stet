@@ -1,13 +1,73 @@
 // Writes a song out in the order that it's sung.
 import ./problem { Problem }
-import ./song { Mark, Note, Song }
+import ./song { Lyric, Mark, Note, Song }
+
+part proofs/unfold
 
 // This is hours of singing. It stops a mistyped repeat count from using up the machine's memory.
 pub const default_max_notes = 100_000
 
+// The notes of each part that the order names, as often as it's named.
+pub spec fn as_sung(song: Song) -> [Note] {
+  song.order.flat_map(position => sung_part(song, position))
+}
+
+spec fn sung_part(song: Song, position: Int) -> [Note] {
+  part = song.parts.get(position) else return []
+  with_end_marked(written_out(part.marks, 0, part.marks.size))
+}
+
+spec fn with_end_marked(notes: [Note]) -> [Note] {
+  at = notes.find_last_where(note => note.lyric is not none) else return notes
+  last = notes[at].lyric else return notes
+  notes.with_item_at(at, Note { ..notes[at], lyric: Lyric { ..last, ending: :part } })
+}
+
+// What's sung for the marks from `first` up to `end`. A repeat stands for all that's between its
+// signs, as many times as it says.
+spec fn written_out(marks: [Mark], first: Int, end: Int) -> [Note] {
+  decreases end
+
+  if not 0 <= first < end <= marks.size { return [] }
+  match (marks[end - 1], open_repeats(marks, end - 1).last()) {
+    (:note(note), _) => written_out(marks, first, end - 1) + [note]
+    (:repeat_end(times), some(start)) => {
+      written_out(marks, first, start) + repeated(written_out(marks, start + 1, end - 1), times)
+    }
+    else => written_out(marks, first, end - 1)
+  }
+}
+
+// The position of each |: before `end` that's still waiting for its :|, with the innermost last.
+spec fn open_repeats(marks: [Mark], end: Int) -> [Int] {
+  claim every start in result { 0 <= start < end }
+  decreases end
+
+  if not 0 < end <= marks.size { return [] }
+  open = open_repeats(marks, end - 1)
+  match marks[end - 1] {
+    :note(_) => open
+    :repeat_start => open + [end - 1]
+    :repeat_end(_) => open[..max(open.size - 1, 0)]
+  }
+}
+
+spec fn repeated(passage: [Note], times: Int) -> [Note] {
+  claim result.size == passage.size * max(times, 0)
+
+  if times <= 0 { [] } else { repeated(passage, times - 1) + passage }
+}
+
 pub fn unfold(song: Song, max_notes: Size = default_max_notes) -> List<Note> {
+  claim if succeeds { result == as_sung(song) }
+  claim succeeds
+    == (as_sung(song).size <= max_notes and as_sung(song).any(note => note.lyric is not none))
+
   var notes = List<Note>()
-  for position in song.order {
+  for at, position in song.order {
+    invariant notes == song.order[..at].flat_map(earlier => sung_part(song, earlier))
+    invariant notes.size <= max_notes
+
     var part = unfold_repeats(song.parts[position].marks, max_notes - notes.size) else {
       message = "the song unfolds to more than {max_notes} notes. If it should, raise --max-notes"
       fail Problem { source_line: none, message }
@@ -25,22 +85,45 @@ pub fn unfold(song: Song, max_notes: Size = default_max_notes) -> List<Note> {
 }
 
 fn mark_last_syllable(edit part: List<Note>) {
+  claim part == with_end_marked(old part)
+
   edit last = part.last_where(note => note.lyric is not none) else return
   if edit last.lyric is some(lyric) { lyric.ending = :part }
 }
 
 // Returns none if there would be more notes than there's room for.
 fn unfold_repeats(marks: [Mark], room: Int) -> List<Note>? {
+  spec whole = written_out(marks, 0, marks.size)
+  claim if result is some(unfolded) {
+    unfolded == whole and whole.size <= room
+  } else {
+    whole.size > room
+  }
+
   var notes = List<Note>(), repeat_starts = List<Size>()
-  for mark in marks {
+  for at, mark in marks {
+    invariant notes == written_out(marks, 0, at)
+    invariant repeat_starts.size == open_repeats(marks, at).size
+    invariant every depth, start in repeat_starts {
+      start == written_out(marks, 0, open_repeats(marks, at)[depth]).size
+    }
+
     match mark {
       :note(note) => notes.push(note)
       :repeat_start => repeat_starts.push(notes.size)
       :repeat_end(times) => {
         start = repeat_starts.pop() else panic("the reader refuses a :| with no |:")
         passage = copy notes[start..]
+        spec before = notes[..start]
+        proof splits_at_open_repeat(marks, at, repeat_starts.size)
+        proof only_grows(marks, at + 1, marks.size)
+        prove written_out(marks, 0, at + 1) == before + repeated(passage, times)
         if notes.size + i128(passage.size) * (times - 1) > room { return none }
-        for _ in 1..times { notes.extend(passage) }
+        for time in 1..times {
+          invariant notes == before + repeated(passage, time)
+
+          notes.extend(passage)
+        }
       }
     }
   }
