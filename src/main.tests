@@ -1,6 +1,6 @@
 // These tests run the real main on a simulated machine.
 import server/scenarios { CommandResult, read_file, run_command, write_file }
-import ./model { Score, Step, Sung }
+import ./model { Order, Pick, Score, Step, Sung }
 import ./viewer { Seen }
 
 const hush = """
@@ -80,10 +80,43 @@ test "the SVG of any song keeps every rule" (
   rows: screen.Rows,
   lead: LeadSeconds,
 ) with scenarios {
-  score = Score(steps)
+  expect_every_rule(Score(steps, order: []), rows, lead)
+}
+
+test "the SVG keeps every rule when the parts are sung in any order" (
+  steps: List<Step>,
+  order: Order,
+  rows: screen.Rows,
+  lead: LeadSeconds,
+) with scenarios {
+  expect_every_rule(Score(steps, order), rows, lead)
+}
+
+// In the tests above, a new part usually comes before a rhythm has grown intricate.
+test "the SVG keeps every rule when verses share a long rhythm" (
+  tune: List<Step>,
+  words: List<Step>,
+  third_rhythm: Pick,
+) with scenarios {
+  var steps: List<Step> = [:new_part]
+  steps.append(tune.filter(stays_in_part))
+  steps.push(:new_verse(1))
+  steps.append(words.filter(stays_in_part))
+  steps.push(:new_verse(third_rhythm))
+  expect_every_rule(Score(steps, order: [3, 2]), rows: 2, lead: 2)
+}
+
+fn stays_in_part(step: Step) -> Bool { step is not :new_part | :new_verse(_) }
+
+fn expect_every_rule(score: Score, rows: screen.Rows, lead: LeadSeconds) {
   sung = score.sung(intro: 1000 * max(lead, 5))
   with_tool(() => {
     ran = run_command("--rows {rows} --lead {lead}s", input: score.text)
+    if sung.is_empty() {  // The order names only parts that are all rests.
+      expect ran == refusal(1, "the song has nothing to sing")
+      return
+    }
+
     expect ran.exit_code == 0
     seen = viewer.watch(ran.stdout)
     expect_dot_on_every_beat(seen, sung)

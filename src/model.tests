@@ -23,6 +23,17 @@ pub table Word | syllables: Str {
   too_wide     | "WWWWWWWWWW-MMMMMMMMMM-WWWWWWWWWW"
 }
 
+pub table Repeat | sign: Str | times: Int {
+  plain          | ":|"      | 2
+  twice          | ":|x2"    | 2
+  thrice         | ":|x3"    | 3
+  four_times     | ":|x4"    | 4
+}
+
+// Chooses one of the parts, by counting around them.
+pub type Pick = Int where 0 <= it <= 5
+pub type Order = List<Pick> where it.size <= 4
+
 pub type Step =
   | word(Word, Length)
   | word_with_rests(Word, Length)
@@ -30,29 +41,50 @@ pub type Step =
   | tempo(Tempo)
   | new_line
   | repeat_start
-  | repeat_end
+  | repeat_end(Repeat)
   | new_part
+  | new_verse(rhythm: Pick)
 
 pub data Sung { text: Text, ends_word: Bool, start: Int, end: Int }
 
 // Every length at every tempo is a whole number of these.
 const ticks_per_ms = 1680
 
-type Note { text: Text?, ends_word: Bool, ticks: Int }
+// A note with no text is a rest. `signs` counts the repeat signs before it in its part.
+type Note { text: Text?, ends_word: Bool, length: Length, tempo: Tempo, signs: Int }
+
+fn Note.ticks(self) -> Int {
+  60_000 * ticks_per_ms * @length.twelfths / (12 * @tempo.per_minute)
+}
+
+// `notes` are as they're written, and `route` has their positions as they're sung.
+type Part { notes: List<Note> = [], route: List<Int> = [], signs: Int = 0 }
 
 pub type Score {
   pub readonly text: Text = "tempo: 60\n",
   tempo: Tempo = :steady,
-  notes: List<Note> = [],
+  finished: List<Part> = [],
+  order: List<Int> = [],
+  current: Part = Part {},
   repeat_starts: List<Int> = [],
+  blanks: List<Int>? = none,  // in a verse, the borrowed notes that still need a syllable
 }
 
-// A word follows each heading and repeat sign, since neither may be empty.
-pub fn Score.new(steps: [Step]) -> Score {
+// An empty order isn't written. The first part has a heading only if something may have to name it.
+pub fn Score.new(steps: [Step], order: [Pick]) -> Score {
   var score = Score {}
+  if not order.is_empty() or steps.any(step => step is :new_verse(_)) { score.add_heading() }
   score.follow(:word(:short, :plain))
   for step in steps { score.follow(step) }
-  score.close_repeats()
+  score.finish_part()
+
+  if order.is_empty() {
+    score.order = List.filled_by(score.finished.size, at => at)
+  } else {
+    score.order = order.map(pick => pick % score.finished.size)
+    score.text.add("\norder: {score.order.map(at => "Part {at}").join(", ")}")
+  }
+
   score
 }
 
@@ -61,15 +93,14 @@ fn Score.follow(edit self, step: Step) {
     :word(word, length) | :word_with_rests(word, length) => {
       syllables = word.syllables.split('-').list()
       for at, syllable in syllables {
-        ends_word = at + 1 == syllables.size
-        @text.add(syllable + length.written + if ends_word { " " } else { "-" })
-        @notes.push(Note { text: syllable, ends_word, ticks: @ticks(length) })
+        @add_syllable(syllable, at + 1 == syllables.size, length)
         if step is :word_with_rests(_, _) { @follow(:rest(length)) }
       }
     }
+    :rest(_) | :repeat_start if @blanks is not none => {}  // A verse borrows these.
     :rest(length) => {
       @text.add(" _{length.written} ")
-      @notes.push(Note { text: none, ends_word: false, ticks: @ticks(length) })
+      @current.add(@note(none, false, length))
     }
     :tempo(tempo) => {
       @text.add("\ntempo: {tempo.per_minute}\n")
@@ -77,37 +108,106 @@ fn Score.follow(edit self, step: Step) {
     }
     :new_line => @text.add("\n")
     :repeat_start => if @repeat_starts.size < 2 {
-      @text.add("|: ")
-      @repeat_starts.push(@notes.size)
-      @follow(:word(:short, :plain))
+      @add_sign("|:")
+      @repeat_starts.push(@current.route.size)
     }
-    :repeat_end => if @repeat_starts.pop() is some(start) {
-      @text.add(":| ")
-      @notes.append(copy @notes[start..])
+    :repeat_end(repeat) => if @repeat_starts.pop() is some(start) {
+      if start == @current.route.size { @follow(:word(:short, :plain)) }  // It can't be empty.
+      @add_sign(repeat.sign)
+      passage = copy @current.route[start..]
+      for _ in 1..repeat.times { @current.route.extend(passage) }
     }
     :new_part => {
-      @close_repeats()
-      @text.add("\n[part {@notes.size}]\n")
-      @follow(:word(:short, :quick))
+      @finish_part()
+      @add_heading()
+    }
+    :new_verse(pick) => {
+      @follow(:new_part)
+      @borrow_rhythm(pick % @finished.size)
     }
   }
 }
 
-fn Score.close_repeats(edit self) {
-  while not @repeat_starts.is_empty() { @follow(:repeat_end) }
+fn Score.note(self, take text: Text?, ends_word: Bool, length: Length) -> Note {
+  Note { text, ends_word, length, tempo: @tempo, signs: @current.signs }
 }
 
-fn Score.ticks(self, length: Length) -> Int {
-  60_000 * ticks_per_ms * length.twelfths / (12 * @tempo.per_minute)
+fn Part.add(edit self, take note: Note) {
+  @route.push(@notes.size)
+  @notes.push(note)
+}
+
+fn Score.add_heading(edit self) { @text.add("\n[part {@finished.size}]\n") }
+
+fn Score.add_sign(edit self, sign: Str) {
+  @text.add("{sign} ")
+  @current.signs += 1
+}
+
+fn Score.write_syllable(edit self, syllable: Str, ends_word: Bool, length: Length) -> Note {
+  @text.add(syllable + length.written + if ends_word { " " } else { "-" })
+  @note(syllable, ends_word, length)
+}
+
+fn Score.add_syllable(edit self, syllable: Str, ends_word: Bool, length: Length) {
+  if @blanks is none {
+    note = @write_syllable(syllable, ends_word, length)
+    @current.add(note)
+  } else {
+    @fill_blank(syllable, ends_word, length)
+  }
+}
+
+// A verse starts as a copy of the part whose rhythm it has, and its syllables replace that part's.
+fn Score.borrow_rhythm(edit self, source: Int) {
+  if @finished[source].notes.all(note => note.text is none) { return }  // It has no room for words.
+  @text.add("rhythm: part {source}\n")
+  @current = @finished[source]
+  @blanks =
+    List.filled_by(@current.notes.size, at => at).filter(at => @current.notes[at].text is not none)
+}
+
+// Cuts a word short at a repeat sign, and leaves out what the rhythm has no room for.
+fn Score.fill_blank(edit self, syllable: Str, ends_word: Bool, length: Length) {
+  edit blanks = @blanks else return
+  if blanks.is_empty() { return }
+  at = blanks.remove(0)
+  next = blanks.first() else @current.notes.size
+  borrowed = @current.notes[at]
+  is_cut_short = @current.notes.get(next)?.signs != borrowed.signs
+  typed = @write_syllable(syllable, ends_word or is_cut_short, length)
+
+  edit notes = @current.notes
+  notes[at] = Note {
+    ..typed,
+    length: if length == :plain { borrowed.length } else { length },
+    signs: borrowed.signs,
+  }
+
+  // A borrowed rest has the tempo of the syllable before it, or else of the verse's first.
+  first = if notes[..at].all(note => note.text is none) { 0 } else { at }
+  for edit note in notes[first..next] { note.tempo = @tempo }
+}
+
+// Closes what's open, and adds the words that the part can't do without.
+fn Score.finish_part(edit self) {
+  while not @repeat_starts.is_empty() { @follow(:repeat_end(:plain)) }
+  while @blanks?.first() is not none { @fill_blank("lo", true, :plain) }
+  if @current.notes.is_empty() { @follow(:word(:short, :quick)) }
+  @finished.push(replace(edit @current, Part {}))
+  @blanks = none
 }
 
 pub fn Score.sung(self, intro: Int) -> List<Sung> {
   var sung = List<Sung>(), now = intro * ticks_per_ms
-  for note in @notes {
-    start = now / ticks_per_ms
-    now += note.ticks
-    if note.text is some(text) {
-      sung.push(Sung { text, ends_word: note.ends_word, start, end: now / ticks_per_ms })
+  for position in @order {
+    for at in @finished[position].route {
+      note = @finished[position].notes[at]
+      start = now / ticks_per_ms
+      now += note.ticks()
+      if note.text is some(text) {
+        sung.push(Sung { text, ends_word: note.ends_word, start, end: now / ticks_per_ms })
+      }
     }
   }
 
