@@ -111,7 +111,8 @@ fn stays_in_part(step: Step) -> Bool { step is not :new_part | :new_verse(_) }
 fn expect_every_rule(score: Score, rows: screen.Rows, lead: LeadSeconds) {
   sung = score.sung(intro: 1000 * max(lead, 5))
   with_tool(() => {
-    ran = run_command("--rows {rows} --lead {lead}s", input: score.text)
+    options = "--rows {rows} --lead {lead}s"
+    ran = run_command(options, input: score.text)
     if sung.is_empty() {  // The order names only parts that are all rests.
       expect ran == refusal(1, "the song has nothing to sing")
       return
@@ -121,8 +122,10 @@ fn expect_every_rule(score: Score, rows: screen.Rows, lead: LeadSeconds) {
     seen = viewer.watch(ran.stdout)
     expect_dot_on_every_beat(seen, sung)
     expect_lines_whole_and_steady(seen, sung)
-    expect_late_lines_reported(seen, 1000 * lead, ran.stderr)
     expect_countdown_after_each_pause(seen, sung)
+    expect ran.stderr == warnings_for(seen, sung, lead)
+    expect run_command("{options} --cues", input: score.text)
+      == CommandResult { stdout: cue_sheet_for(seen, sung), stderr: ran.stderr }
   })
 }
 
@@ -152,15 +155,51 @@ fn expect_lines_whole_and_steady(seen: Seen, sung: [Sung]) {
   }
 }
 
-fn expect_late_lines_reported(seen: Seen, lead: Int, warnings: Str) {
-  var late = List<Text>()
-  for line in seen.syllables.chunks_by(drawn => drawn.line) {
-    if line[0].lights_up - seen.lines[line[0].line].fades.shown < lead {
-      late.push(line.map(drawn => drawn.text).join(""))
-    }
+fn sung_in_line(seen: Seen, sung: [Sung], line: Int) -> [Sung] {
+  first = seen.syllables.partition_point(drawn => drawn.line < line)
+  sung[first..seen.syllables.partition_point(drawn => drawn.line <= line)]
+}
+
+fn words(sung: [Sung]) -> Text {
+  sung
+    .map(syllable => syllable.text + if syllable.ends_word { " " } else { "" })
+    .join("")
+    .trim_end()
+}
+
+fn clock(ms: Int) -> Text {
+  "{ms / 60_000}:{(F64(ms % 60_000) / 1000.0).to_fixed(3).pad_start(6, '0')}"
+}
+
+fn warnings_for(seen: Seen, sung: [Sung], lead: LeadSeconds) -> Text {
+  var warnings = ""
+  for at, line in seen.lines {
+    syllables = sung_in_line(seen, sung, at)
+    ahead = syllables[0].start - line.fades.shown
+    if ahead >= 1000 * lead { continue }
+    warnings.add("bouncing-dot: warning: line {syllables[0].source_line}: ")
+    warnings.add("\"{words(syllables)}\" at {clock(syllables[0].start)} ")
+    warnings.add("is shown {F64(ahead) / 1000.0}s ahead, not {lead}s\n")
   }
 
-  expect warnings.lines().map(warning => warning.split('"').list()[1].replace(" ", "")) == late
+  warnings
+}
+
+// The cue sheet that describes what the SVG does. A page starts at the top of the screen.
+fn cue_sheet_for(seen: Seen, sung: [Sung]) -> Text {
+  var sheet = "", page = 0
+  for at, line in seen.lines {
+    if line.y - seen.lines[0].y < 100 {
+      page += 1
+      sheet.add("page {page}\n")
+    }
+
+    syllables = sung_in_line(seen, sung, at)
+    sheet.add("  {clock(line.fades.shown)} to {clock(line.fades.leaves)}  {words(syllables)}\n")
+    for syllable in syllables { sheet.add("    {clock(syllable.start)}  {syllable.text}\n") }
+  }
+
+  sheet
 }
 
 fn expect_countdown_after_each_pause(seen: Seen, sung: [Sung]) {

@@ -45,13 +45,20 @@ pub type Step =
   | new_part
   | new_verse(rhythm: Pick)
 
-pub data Sung { text: Text, ends_word: Bool, start: Int, end: Int }
+pub data Sung { text: Text, ends_word: Bool, start: Int, end: Int, source_line: Int }
 
 // Every length at every tempo is a whole number of these.
 const ticks_per_ms = 1680
 
 // A note with no text is a rest. `signs` counts the repeat signs before it in its part.
-type Note { text: Text?, ends_word: Bool, length: Length, tempo: Tempo, signs: Int }
+type Note {
+  text: Text?,
+  ends_word: Bool,
+  length: Length,
+  tempo: Tempo,
+  signs: Int,
+  source_line: Int,
+}
 
 fn Note.ticks(self) -> Int {
   60_000 * ticks_per_ms * @length.twelfths / (12 * @tempo.per_minute)
@@ -129,7 +136,8 @@ fn Score.follow(edit self, step: Step) {
 }
 
 fn Score.note(self, take text: Text?, ends_word: Bool, length: Length) -> Note {
-  Note { text, ends_word, length, tempo: @tempo, signs: @current.signs }
+  source_line = @text.count("\n") + 1
+  Note { text, ends_word, length, tempo: @tempo, signs: @current.signs, source_line }
 }
 
 fn Part.add(edit self, take note: Note) {
@@ -206,7 +214,14 @@ pub fn Score.sung(self, intro: Int) -> List<Sung> {
       start = now / ticks_per_ms
       now += note.ticks()
       if note.text is some(text) {
-        sung.push(Sung { text, ends_word: note.ends_word, start, end: now / ticks_per_ms })
+        end = now / ticks_per_ms
+        sung.push(Sung {
+          text,
+          ends_word: note.ends_word,
+          start,
+          end,
+          source_line: note.source_line,
+        })
       }
     }
   }
