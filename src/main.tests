@@ -122,6 +122,7 @@ fn expect_every_rule(score: Score, rows: screen.Rows, lead: LeadSeconds) {
     seen = viewer.watch(ran.stdout)
     expect_dot_on_every_beat(seen, sung)
     expect_lines_whole_and_steady(seen, sung)
+    expect_lines_on_screen(seen)
     expect_countdown_after_each_pause(seen, sung)
     expect ran.stderr == warnings_for(seen, sung, lead)
     expect run_command("{options} --cues", input: score.text)
@@ -130,8 +131,8 @@ fn expect_every_rule(score: Score, rows: screen.Rows, lead: LeadSeconds) {
 }
 
 fn expect_dot_on_every_beat(seen: Seen, sung: [Sung]) {
-  expect seen.syllables.map(drawn => (drawn.text, drawn.lights_up))
-    == sung.map(syllable => (syllable.text, syllable.start))
+  expect seen.syllables.map(drawn => (drawn.text, drawn.lights_up, drawn.dims))
+    == sung.map(syllable => (syllable.text, syllable.start, syllable.end))
   expect seen.landings.map(landing => landing.time) == sung.map(syllable => syllable.start)
   for at, landing in seen.landings {
     drawn = seen.syllables[at]
@@ -152,6 +153,18 @@ fn expect_lines_whole_and_steady(seen: Seen, sung: [Sung]) {
     for earlier in seen.lines[..at] {
       expect (earlier.y - line.y).abs() > 100 or earlier.fades.gone <= line.fades.appears
     }
+  }
+}
+
+// None of the model's letters is more than 80 units wide, or 100 high.
+fn expect_lines_on_screen(seen: Seen) {
+  for line in seen.lines {
+    expect seen.screen.top < F64(line.y) < seen.screen.bottom - 100.0
+  }
+
+  for line in seen.syllables.chunks_by(drawn => drawn.line) {
+    expect seen.screen.left < line[0].left and line[line.size - 1].right < seen.screen.right - 80.0
+    for at in 1..line.size { expect line[at - 1].right < line[at].left }
   }
 }
 

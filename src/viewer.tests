@@ -1,14 +1,18 @@
-// Reads the program's SVG back, to find what a family would see and when.
+// Reads the program's SVG back, to find what a family would see and when. Positions are in the
+// units of the stage, which is the group that holds the lines and the dot.
+import ./elements { Element }
 
 pub data Fades { appears: Int = 0, shown: Int = 0, leaves: Int = 0, gone: Int = 0 }
 pub data Line { y: Int, fades: Fades }
 
 // `left` and `right` are where the first and last letters start.
-pub data Syllable { text: Text, line: Int, left: F64, right: F64, lights_up: Int }
+pub data Syllable { text: Text, line: Int, left: F64, right: F64, lights_up: Int, dims: Int }
 pub data Landing { x: Int, y: Int, time: Int }
 pub data Count { text: Text, lights_up: Int, fades: Fades }
+pub data Edges { left: F64, right: F64, top: F64, bottom: F64 }
 
 pub data Seen {
+  screen: Edges,
   lines: List<Line> = [],
   syllables: List<Syllable> = [],
   landings: List<Landing> = [],
@@ -16,52 +20,85 @@ pub data Seen {
 }
 
 pub fn watch(svg: Str) -> Seen {
-  var seen = Seen {}
-  (stage, some(dot)) = svg.cut_text("id=\"dot\"") else panic("there's no dot")
-  sections = stage.split_text("class=\"line\"").list()
-  for count in sections[0].split_text("class=\"count\"").list()[1..] {
+  root = elements.parse(svg)
+  expect root.name == "svg" and root.text("xmlns") == "http://www.w3.org/2000/svg"
+  expect root.text("viewBox") == "0 0 1280 720"
+  font = root.child(child => child.name == "defs").children.map(path => "#{path.text("id")}")
+  foreground = root.child(child => child.name == "g")
+  stage = foreground.child(group => group.children.any(is_dot))
+
+  var seen = Seen { screen: screen_edges(stage) }
+  for count in foreground.children {
+    if count.get("class") != "count" { continue }
     seen.counts.push(Count {
-      text: spelled(count),
-      lights_up: ms(count, "begin"),
+      text: spelled(count.child(child => child.name == "g"), font),
+      lights_up: animations(count, "fill")[0].ms("begin"),
       fades: fades(count),
     })
   }
 
-  for line in sections[1..] { seen.add_line(line) }
+  for line in stage.children {
+    if line.get("class") == "line" { seen.add_line(line, font) }
+  }
 
-  for hop in dot.cut_text("<g>").0.lines().filter(tag => tag.starts_with("<animateTransform")) {
-    (x, y) = pair(attribute(hop, "values").cut(';').1 else panic("a hop has two ends"))
-    seen.landings.push(Landing { x, y, time: ms(hop, "begin") + ms(hop, "dur") })
+  for hop in animations(stage.child(is_dot), "transform") {
+    (x, y) = pair(hop.text("values").cut(';').1 else panic("a hop has two ends"))
+    seen.landings.push(Landing { x, y, time: hop.ms("begin") + hop.ms("dur") })
   }
 
   seen
 }
 
-fn Seen.add_line(edit self, markup: Str) {
-  (x, y) = pair(between(markup, "translate(", ")"))
-  scale = between(markup, "scale(", ")").to_float() else panic("a bad scale")
-  for syllable in markup.split_text("class=\"syllable\"").list()[1..] {
-    starts = letters(syllable).map(letter => F64(x) + scale * F64(number(attribute(letter, "x"))))
+fn is_dot(element: Element) -> Bool { element.get("id") == "dot" }
+
+fn screen_edges(stage: Element) -> Edges {
+  (x, y, scale) = transform(stage)
+  Edges {
+    left: F64(-x) / scale,
+    right: F64(1280 - x) / scale,
+    top: F64(-y) / scale,
+    bottom: F64(720 - y) / scale,
+  }
+}
+
+fn Seen.add_line(edit self, line: Element, font: [Text]) {
+  (x, y, scale) = transform(line)
+  for syllable in line.children {
+    if syllable.get("class") != "syllable" { continue }
+    starts = letters(syllable).map(letter => F64(x) + scale * F64(letter.number("x")))
+    colors = animations(syllable, "stroke")
     @syllables.push(Syllable {
-      text: spelled(syllable),
+      text: spelled(syllable, font),
       line: @lines.size,
       left: starts[0],
       right: starts[starts.size - 1],
-      lights_up: ms(syllable, "begin"),
+      lights_up: colors[0].ms("begin"),
+      dims: colors[1].ms("begin"),
     })
   }
 
-  @lines.push(Line { y, fades: fades(markup) })
+  @lines.push(Line { y, fades: fades(line) })
 }
 
-fn fades(markup: Str) -> Fades {
-  var found = Fades {}, is_visible = attribute(markup, "opacity") == "1"
-  for tag in markup.lines().filter(tag => tag.contains("attributeName=\"opacity\"")) {
-    start = ms(tag, "begin")
-    end = start + if tag.starts_with("<set") { 0 } else { ms(tag, "dur") }
-    is_visible = not is_visible
-    expect attribute(tag, "to") == if is_visible { "1" } else { "0" }
-    found = if is_visible {
+fn animations(element: Element, attribute: Str) -> List<Element> {
+  element.children.filter(child => child.get("attributeName") == attribute)
+}
+
+// The element has to come once, unless it's there from the start, and then go for good.
+fn fades(element: Element) -> Fades {
+  var found = Fades {}, opacity = element.number("opacity")
+  changes = animations(element, "opacity")
+  expect (opacity, changes.size) is (0, 2) | (1, 1)
+  for change in changes {
+    is_sudden = change.name == "set"
+    expect is_sudden or (change.number("from") == opacity and change.get("fill") == "freeze")
+    opacity = 1 - opacity
+    expect change.number("to") == opacity
+
+    start = change.ms("begin")
+    end = start + if is_sudden { 0 } else { change.ms("dur") }
+    expect is_sudden or start < end
+    found = if opacity == 1 {
       Fades { appears: start, shown: end }
     } else {
       Fades { ..found, leaves: start, gone: end }
@@ -71,22 +108,32 @@ fn fades(markup: Str) -> Fades {
   found
 }
 
-fn letters(markup: Str) -> List<Str> { copy markup.split_text("<use").list()[1..] }
-
-fn spelled(markup: Str) -> Text {
-  letters(markup).map(letter => "{Char(u8(number(between(letter, "#g", "\""))))}").join("")
+fn letters(element: Element) -> List<Element> {
+  element.children.filter(child => child.name == "use")
 }
 
-fn between(text: Str, opening: Str, closing: Str) -> Str {
-  after = text.cut_text(opening).1 else panic("the markup lacks something")
-  after.cut_text(closing).0
+// A letter that the SVG doesn't define would be left blank.
+fn spelled(element: Element, font: [Text]) -> Text {
+  var text = ""
+  for letter in letters(element) {
+    link = letter.text("href")
+    expect font.has(link)
+    text.push_char(Char(u8(link.trim_prefix("#g").to_int() else panic("a bad letter"))))
+  }
+
+  text
 }
 
-fn attribute(markup: Str, name: Str) -> Text { between(markup, " {name}=\"", "\"") }
-fn number(text: Str) -> Int { text.to_int() else panic("a bad number") }
-fn ms(markup: Str, name: Str) -> Int { number(attribute(markup, name).trim_suffix("ms")) }
+// Reads "translate(x y) scale(factor)".
+fn transform(element: Element) -> (Int, Int, F64) {
+  written = element.text("transform")
+  (corner, factor) = written.trim_prefix("translate(").trim_suffix(")").cut_text(") scale(")
+  (x, y) = pair(corner)
+  (x, y, factor?.to_float() else panic("a bad scale"))
+}
 
 fn pair(text: Str) -> (Int, Int) {
-  (x, some(y)) = text.cut(' ') else panic("a bad point")
-  (number(x), number(y))
+  (first, second) = text.cut(' ')
+  (some(x), some(y)) = (first.to_int(), second?.to_int()) else panic("a bad point")
+  (x, y)
 }
