@@ -121,6 +121,7 @@ fn expect_every_rule(score: Score, rows: screen.Rows, lead: LeadSeconds) {
     expect ran.exit_code == 0
     seen = viewer.watch(ran.stdout)
     expect_dot_on_every_beat(seen, sung)
+    expect_dot_to_hop_between_beats(seen, sung)
     expect_lines_whole_and_steady(seen, sung)
     expect_lines_on_screen(seen)
     expect_countdown_after_each_pause(seen, sung)
@@ -133,11 +134,39 @@ fn expect_every_rule(score: Score, rows: screen.Rows, lead: LeadSeconds) {
 fn expect_dot_on_every_beat(seen: Seen, sung: [Sung]) {
   expect seen.syllables.map(drawn => (drawn.text, drawn.lights_up, drawn.dims))
     == sung.map(syllable => (syllable.text, syllable.start, syllable.end))
-  expect seen.landings.map(landing => landing.time) == sung.map(syllable => syllable.start)
-  for at, landing in seen.landings {
+  expect seen.hops.map(hop => hop.lands) == sung.map(syllable => syllable.start)
+  for at, hop in seen.hops {
     drawn = seen.syllables[at]
-    expect drawn.left < F64(landing.x) < drawn.right + 20.0
-    expect landing.y == seen.lines[drawn.line].y
+    expect drawn.left < F64(hop.x) < drawn.right + 20.0
+    expect hop.y == seen.lines[drawn.line].y
+
+    // The ball sits just clear of the tall letters, whose strokes reach 4 units above the line.
+    ball = seen.dot.ball_at(F64(hop.lands))
+    expect ball.opacity == 1.0 and ball.x == F64(hop.x)
+    expect 4.0 <= F64(hop.y) - ball.bottom <= 12.0
+  }
+}
+
+fn expect_dot_to_hop_between_beats(seen: Seen, sung: [Sung]) {
+  for at, hop in seen.hops {
+    start = seen.dot.ball_at(F64(hop.takes_off))
+    halfway = seen.dot.ball_at(F64(hop.takes_off + hop.lands) / 2.0)
+    end = seen.dot.ball_at(F64(hop.lands))
+    if at == 0 or sung[at].start - sung[at - 1].end >= 4000 {
+      // It has been out of sight, and drops straight down.
+      expect seen.dot.ball_at(F64(hop.takes_off - 1)).opacity == 0.0 and start.opacity == 0.0
+      expect start.x == end.x and start.bottom < halfway.bottom < end.bottom
+    } else {
+      // It leaves from where it last landed, and is in the air on the way.
+      expect hop.takes_off >= sung[at - 1].start
+      expect start == seen.dot.ball_at(F64(sung[at - 1].start))
+      expect halfway.opacity == 1.0 and halfway.bottom < (start.bottom + end.bottom) / 2.0 - 10.0
+    }
+
+    // The next hop may begin on this beat, and would hide a jump at the end of this one.
+    arriving = seen.dot.ball_at(F64(hop.lands) - 0.001)
+    expect (arriving.x - end.x).abs() < 0.5 and (arriving.bottom - end.bottom).abs() < 0.5
+    expect seen.dot.ball_at(F64(sung[at].end)).opacity == 1.0
   }
 }
 

@@ -1,21 +1,25 @@
 // Reads the program's SVG back, to find what a family would see and when. Positions are in the
 // units of the stage, which is the group that holds the lines and the dot.
 import ./elements { Element }
+import ./player { Dot }
 
 pub data Fades { appears: Int = 0, shown: Int = 0, leaves: Int = 0, gone: Int = 0 }
 pub data Line { y: Int, fades: Fades }
 
 // `left` and `right` are where the first and last letters start.
 pub data Syllable { text: Text, line: Int, left: F64, right: F64, lights_up: Int, dims: Int }
-pub data Landing { x: Int, y: Int, time: Int }
+
+// A hop ends at `x` and `y`.
+pub data Hop { x: Int, y: Int, takes_off: Int, lands: Int }
 pub data Count { text: Text, lights_up: Int, fades: Fades }
 pub data Edges { left: F64, right: F64, top: F64, bottom: F64 }
 
 pub data Seen {
   screen: Edges,
+  dot: Dot,
   lines: List<Line> = [],
   syllables: List<Syllable> = [],
-  landings: List<Landing> = [],
+  hops: List<Hop> = [],
   counts: List<Count> = [],
 }
 
@@ -27,7 +31,7 @@ pub fn watch(svg: Str) -> Seen {
   foreground = root.child(child => child.name == "g")
   stage = foreground.child(group => group.children.any(is_dot))
 
-  var seen = Seen { screen: screen_edges(stage) }
+  var seen = Seen { screen: screen_edges(stage), dot: Dot(stage.child(is_dot)) }
   for count in foreground.children {
     if count.get("class") != "count" { continue }
     seen.counts.push(Count {
@@ -43,7 +47,7 @@ pub fn watch(svg: Str) -> Seen {
 
   for hop in animations(stage.child(is_dot), "transform") {
     (x, y) = pair(hop.text("values").cut(';').1 else panic("a hop has two ends"))
-    seen.landings.push(Landing { x, y, time: hop.ms("begin") + hop.ms("dur") })
+    seen.hops.push(Hop { x, y, takes_off: hop.ms("begin"), lands: hop.ms("begin") + hop.ms("dur") })
   }
 
   seen
