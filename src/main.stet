@@ -5,8 +5,10 @@ import ./cues
 import ./notation
 import ./problem { Problem }
 import ./screen
-import ./show
+import ./show { Show }
+import ./song { Song }
 import ./svg
+import ./timeline
 import ./unfold
 
 // Makes a sing-along animation from a song's syllables and their lengths.
@@ -23,10 +25,29 @@ Options is cli.Cli { song as "SONG", out as "-o --out" }
 
 type OutputIsSong {}
 
+spec fn is_as_asked(planned: Show, written: Song, options: Options) -> Bool {
+  planned.rows == options.rows
+    and planned.lead == options.lead.ms()
+    and timeline.keeps_time(planned.syllables, unfold.as_sung(written), max(planned.lead, 5000))
+}
+
 fn run(options: Options) {
-  if options.song is some(song)
+  // What's written out is a show of the song that was read, and its late lines have been reported.
+  claim before svg.draw(_, drawn) {
+    last notation.read_song returned parsed
+      and is_as_asked(drawn, parsed, options)
+      and warn_of_late_lines(drawn) called
+  }
+
+  claim before cues.sheet(listed) {
+    last notation.read_song returned parsed
+      and is_as_asked(listed, parsed, options)
+      and warn_of_late_lines(listed) called
+  }
+
+  if options.song is some(source)
       and options.out is some(out)
-      and io.is_same_file(song.path(), out.path()) {
+      and io.is_same_file(source.path(), out.path()) {
     fail OutputIsSong {}
   }
 
@@ -34,12 +55,19 @@ fn run(options: Options) {
   text = bytes.utf8() else fail Problem { source_line: none, message: "the song isn't UTF-8 text" }
   written = notation.read_song(text)
   planned = show.plan(unfold.unfold(written, options.max_notes), options.rows, options.lead.ms())
-  for line in planned.late_lines() {
-    io.print_error("bouncing-dot: warning: {cues.warning(planned, line)}")
-  }
+  warn_of_late_lines(planned)
 
   output = if options.cues { cues.sheet(planned) } else { svg.draw(written.title, planned) }
   io.save_or_print(options.out?.path(), add => add(output))
+}
+
+fn warn_of_late_lines(planned: Show) {
+  claim io.print_error.calls.size == planned.late_lines().size
+  claim every late in planned.late_lines() { cues.warning(planned, late) called }
+
+  for line in planned.late_lines() {
+    io.print_error("bouncing-dot: warning: {cues.warning(planned, line)}")
+  }
 }
 
 fn report(exit_code: u8, message: Str) -> u8 {
