@@ -142,7 +142,7 @@ fn expect_dot_on_every_beat(seen: Seen, sung: [Sung]) {
 
     // The ball sits just clear of the tall letters, whose strokes reach 4 units above the line.
     ball = seen.dot.ball_at(F64(hop.lands))
-    expect ball.opacity == 1.0 and ball.x == F64(hop.x)
+    expect ball.opacity == 1.0 and ball.x == F64(hop.x) and (ball.x - drawn.middle).abs() <= 1.0
     expect 4.0 <= F64(hop.y) - ball.bottom <= 12.0
   }
 }
@@ -163,9 +163,10 @@ fn expect_dot_to_hop_between_beats(seen: Seen, sung: [Sung]) {
       expect halfway.opacity == 1.0 and halfway.bottom < (start.bottom + end.bottom) / 2.0 - 10.0
     }
 
-    // The next hop may begin on this beat, and would hide a jump at the end of this one.
+    // It comes down from above, even on its way to a higher row, and doesn't jump at the last
+    // moment.
     arriving = seen.dot.ball_at(F64(hop.lands) - 0.001)
-    expect (arriving.x - end.x).abs() < 0.5 and (arriving.bottom - end.bottom).abs() < 0.5
+    expect (arriving.x - end.x).abs() < 0.5 and 0.0 < end.bottom - arriving.bottom < 0.5
     expect seen.dot.ball_at(F64(sung[at].end)).opacity == 1.0
   }
 }

@@ -1,5 +1,4 @@
-// Plays the dot's animations as a browser would, to find where its ball is at any time. Easing is
-// left out, so a position between two of an animation's values is only roughly right.
+// Plays the dot's animations as a browser would, to find where its ball is at any time.
 import ./elements { Element }
 
 // `bottom` is the y of the ball's lowest point.
@@ -7,7 +6,10 @@ pub data Ball { x: F64, bottom: F64, opacity: F64 }
 
 // How one number changes. Its animations are in the order that they begin.
 type Track { initial: F64, animations: List<Animation> = [] }
-type Animation { begin: F64, end: F64, values: List<F64>, freezes: Bool }
+
+// `splines` is empty if the animation moves at a steady speed from each value to the next.
+type Animation { begin: F64, end: F64, values: List<F64>, splines: List<Spline>, freezes: Bool }
+type Spline { x1: F64, y1: F64, x2: F64, y2: F64 }
 
 // The ball is moved and faded by each element from the dot's group down to its own circle.
 type Layer { x: Track, y: Track, opacity: Track }
@@ -68,14 +70,17 @@ fn track(element: Element, attribute: Str, column: Int, initial: F64) -> Track {
 
     written = tag.get("values") else "{tag.text("from")};{tag.text("to")}"
     values = written.split(';').map(value => number(value.words().list()[column]))
+    var splines = List<Spline>()
     if tag.get("calcMode") is some(mode) {
-      expect mode == "spline" and tag.text("keySplines").split(';').count() == values.size - 1
+      splines = tag.text("keySplines").split(';').map(text => Spline(text))
+      expect mode == "spline" and splines.size == values.size - 1
     }
 
     begin = F64(tag.ms("begin"))
     end = begin + F64(tag.ms("dur"))
     expect begin < end
-    found.animations.push(Animation { begin, end, values, freezes: tag.get("fill") == "freeze" })
+    freezes = tag.get("fill") == "freeze"
+    found.animations.push(Animation { begin, end, values, splines, freezes })
   }
 
   found.animations.sort_by(animation => animation.begin)
@@ -94,5 +99,26 @@ fn Track.at(self, time: F64) -> F64 {
 
   progress = F64(last) * (time - latest.begin) / (latest.end - latest.begin)
   at = progress.floor().to_int() else panic("progress is between 0 and last")
-  latest.values[at] + (progress - F64(at)) * (latest.values[at + 1] - latest.values[at])
+  share = progress - F64(at)
+  eased = latest.splines.get(at)?.y_at(share) else share
+  latest.values[at] + eased * (latest.values[at + 1] - latest.values[at])
+}
+
+fn Spline.new(text: Str) -> Spline {
+  [x1, y1, x2, y2] = text.words().map(number) else panic("a spline has two control points")
+  Spline { x1, y1, x2, y2 }
+}
+
+fn Spline.y_at(self, x: F64) -> F64 {
+  var low = 0.0, high = 1.0
+  for _ in 0..40 {
+    middle = (low + high) / 2.0
+    if bezier(@x1, @x2, middle) <= x { low = middle } else { high = middle }
+  }
+
+  bezier(@y1, @y2, low)
+}
+
+fn bezier(first: F64, second: F64, t: F64) -> F64 {
+  3.0 * t * (1.0 - t) * ((1.0 - t) * first + t * second) + t * t * t
 }

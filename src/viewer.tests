@@ -1,13 +1,23 @@
 // Reads the program's SVG back, to find what a family would see and when. Positions are in the
 // units of the stage, which is the group that holds the lines and the dot.
 import ./elements { Element }
+import ./glyphs
 import ./player { Dot }
 
 pub data Fades { appears: Int = 0, shown: Int = 0, leaves: Int = 0, gone: Int = 0 }
 pub data Line { y: Int, fades: Fades }
 
-// `left` and `right` are where the first and last letters start.
-pub data Syllable { text: Text, line: Int, left: F64, right: F64, lights_up: Int, dims: Int }
+// `left` and `right` are where the first and last letters start, and `middle` is halfway between
+// the syllable's two edges.
+pub data Syllable {
+  text: Text,
+  line: Int,
+  left: F64,
+  right: F64,
+  middle: F64,
+  lights_up: Int,
+  dims: Int,
+}
 
 // A hop ends at `x` and `y`.
 pub data Hop { x: Int, y: Int, takes_off: Int, lands: Int }
@@ -70,12 +80,16 @@ fn Seen.add_line(edit self, line: Element, font: [Text]) {
   for syllable in line.children {
     if syllable.get("class") != "syllable" { continue }
     starts = letters(syllable).map(letter => F64(x) + scale * F64(letter.number("x")))
+    (left, right) = (starts[0], starts[starts.size - 1])
+    text = spelled(syllable, font)
+    last_letter = glyphs.shape(Char(text[text.size - 1])) else panic("the font lacks a letter")
     colors = animations(syllable, "stroke")
     @syllables.push(Syllable {
-      text: spelled(syllable, font),
+      text,
       line: @lines.size,
-      left: starts[0],
-      right: starts[starts.size - 1],
+      left,
+      right,
+      middle: (left + right + scale * F64(last_letter.width)) / 2.0,
       lights_up: colors[0].ms("begin"),
       dims: colors[1].ms("begin"),
     })
