@@ -13,12 +13,18 @@ spec fn follows_long_pause(syllables: [Syllable], at: Int) -> Bool {
   (syllables.get(at)?.start else 0) - (syllables.get(at - 1)?.end else 0) >= 4000
 }
 
-// Three counts end as the syllable starts. They're slow enough to read, and are the syllable's own
-// beats unless those are too quick or too slow.
+// Three counts end as the syllable starts, and are slow enough to read. Each is one of the
+// syllable's beats, or a group of quick ones, or an equal share of a slow one.
 spec fn leads_up_to(countdown: Countdown, syllable: Syllable) -> Bool {
-  end_of(countdown) == syllable.start
-    and 400 <= countdown.step <= 1333
-    and (countdown.step == syllable.beat or not 400 <= syllable.beat <= 1333)
+  is_in_time = if syllable.beat < 400 {
+    syllable.beat > 0 and countdown.step % syllable.beat == 0
+  } else if syllable.beat <= 1333 {
+    countdown.step == syllable.beat
+  } else {
+    countdown.step == syllable.beat / syllable.beat.ceil_div(1333)
+  }
+
+  end_of(countdown) == syllable.start and 400 <= countdown.step <= 1333 and is_in_time
 }
 
 // One countdown leads up to each syllable that follows four seconds of silence. There are no
