@@ -51,6 +51,18 @@ test "a mistake in the song exits with 1, and a missing file with 2" with scenar
   })
 }
 
+test "the limit on notes covers all of the parts together" with scenarios {
+  verses = "order: a, a\ntempo: 60\n[a]\nla _"
+  advice = "If it should, raise --max-notes"
+  with_tool(() => {
+    expect run_command("--max-notes 4", input: verses).exit_code == 0
+    expect run_command("--max-notes 3", input: verses)
+      == refusal(1, "the song unfolds to more than 3 notes. {advice}")
+    expect run_command("", input: "tempo: 60\n|: _ :|x100000 la")
+      == refusal(1, "the song unfolds to more than 100000 notes. {advice}")
+  })
+}
+
 test "the animation is printed or saved, but never over the song" with scenarios {
   with_tool(() => {
     printed = run_command("hush.song").stdout

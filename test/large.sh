@@ -12,8 +12,8 @@ printf 'tempo: 90\n|: Hush, lit-tle ba-by, do not say a word. :|x10000\n' > repe
 { echo 'tempo: 240'; seq 100000 | awk '{ print "[" $0 "]"; print "la" }'; } > parts.song
 
 for song in repeats one-word parts; do
-  "$PROGRAM" $song.song -o out.svg 2> $song.warnings
-  expect_count out.svg 'class="syllable"' 100000
+  "$PROGRAM" $song.song -o $song.svg 2> $song.warnings
+  expect_count $song.svg 'class="syllable"' 100000
   "$PROGRAM" $song.song --cues -o $song.cues 2> /dev/null
   expect_count $song.cues '^    ' 100000
 done
@@ -21,3 +21,8 @@ done
 expect_count repeats.warnings warning 0
 expect_count one-word.cues ' to ' 1
 expect_count parts.warnings warning 99996  # Only the first page is in time.
+
+# The last of the repeats is still on its beat, which is 5 s and 99,999 beats of 2/3 s in. The dot
+# slides and bounces to it.
+expect_count repeats.cues '^    1111:11.000  word.$' 1
+expect_count repeats.svg '<animateTransform .* begin="66670333ms" dur="667ms"' 2
