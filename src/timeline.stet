@@ -54,9 +54,11 @@ pub fn time_notes(notes: [Note], intro: Size) -> List<Syllable> {
   var syllables = List<Syllable>(), elapsed = 0
   for at, note in notes {
     invariant elapsed >= 0 and elapsed == notes[..at].sum(earlier => nanos_of(earlier))
-    invariant every syllable in syllables { syllable.end <= intro + elapsed / nanos_per_ms }
     invariant syllables.size == sung_count(notes[..at])
     invariant every earlier in 0..at { is_timed(notes, earlier, intro, syllables) }
+
+    // This is what keeps the syllables in order.
+    invariant every syllable in syllables { syllable.end <= intro + elapsed / nanos_per_ms }
 
     start = intro + elapsed / nanos_per_ms
     elapsed = elapsed.checked_add(length_in_nanos(note)) else fail too_long(note)

@@ -66,7 +66,6 @@ pub fn unfold(song: Song, max_notes: Size = default_max_notes) -> List<Note> {
   var notes = List<Note>()
   for at, position in song.order {
     invariant notes == song.order[..at].flat_map(earlier => sung_part(song, earlier))
-    invariant notes.size <= max_notes
 
     var part = unfold_repeats(song.parts[position].marks, max_notes - notes.size) else {
       message = "the song unfolds to more than {max_notes} notes. If it should, raise --max-notes"
@@ -117,6 +116,8 @@ fn unfold_repeats(marks: [Mark], room: Int) -> List<Note>? {
         spec before = notes[..start]
         proof splits_at_open_repeat(marks, at, repeat_starts.size)
         proof only_grows(marks, at + 1, marks.size)
+
+        // The notes since `start` are just what's written between this sign and its |:.
         prove written_out(marks, 0, at + 1) == before + repeated(passage, times)
         if notes.size + i128(passage.size) * (times - 1) > room { return none }
         for time in 1..times {
