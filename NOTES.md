@@ -29,7 +29,9 @@
 - Pages turn a row at a time, from the top, up to 5 seconds ahead (or the lead, if that's longer).
 - A word that's too wide for the screen gets a line of its own, in smaller letters.
 - A borrowed rhythm doesn't bring its tempo. The syllables have to match its notes in number, and
-  one with its own length keeps that.
+  one with its own length keeps that. A borrowed rest has the tempo of the syllable before it, or
+  else of the verse's first.
+- A word can't run over a repeat sign, even a borrowed one, or past the end of its part.
 - A part that `order:` leaves out isn't sung. Names and settings ignore case.
 - Only `title`, `tempo`, `order` and `rhythm` are settings. Any other line with a colon is sung.
 - These are refused: a syllable with no letter, a character with no stroke letter, and a note
