@@ -1,0 +1,17 @@
+import ./notation
+import ./unfold
+
+fn planned(words: Str, rows: Rows, lead: Size) -> Show {
+  plan(unfold.unfold(notation.read_song("tempo: 120\n{words}")), rows, lead)
+}
+
+const boat = """
+  Row, row, row(2/3) your(1/3) boat,
+  Gent(2/3)-ly(1/3) down(2/3) the(1/3) stream(2).
+  |: Mer(1/3)-ri(1/3)-ly(1/3), :|x4
+  Life(2/3) is(1/3) but(2/3) a(1/3) dream(2).
+  """
+
+test "a short, quick repeat doesn't make lines late" {
+  expect planned(boat, rows: 4, lead: 2000).late_lines() == []
+}
