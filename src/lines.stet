@@ -48,6 +48,29 @@ spec fn is_good_line(syllables: [Syllable], first: Int, end: Int, max_width: Int
     and is_sung_in_one_go(syllables, first, end)
 }
 
+// No two of the lines from `first` to `last` could share a row.
+pub spec fn are_packed(
+  syllables: [Syllable],
+  lines: [Line],
+  first: Int,
+  last: Int,
+  max_width: Int,
+) -> Bool {
+  0 <= first and last < lines.size and every at in first..last {
+    not could_share_row(syllables, lines[at], lines[at + 1], max_width)
+  }
+}
+
+spec fn could_share_row(syllables: [Syllable], upper: Line, lower: Line, max_width: Int) -> Bool {
+  width_of(syllables, upper) + width_of(syllables, lower) <= max_width
+    and not must_break_before(syllables, lower.first)
+}
+
+spec fn width_of(syllables: [Syllable], line: Line) -> Int {
+  if line.end > syllables.size { return 0 }
+  syllables[line.first..line.end].sum(syllable => advance(syllable))
+}
+
 pub type Width = Size where it >= 1
 
 // Where a line should end, and the cost of that line and all those after it.

@@ -46,6 +46,11 @@ pub type Show {
     @showings[at].shown + @lead <= @syllables[line.first].start
       or (at >= @rows and @showings[at].shown <= @syllables[@lines[at - @rows].end - 1].end)
   }
+  // Nor is it late for want of a row that two short lines could have spared.
+  claim every at, line in @lines {
+    @showings[at].shown + @lead <= @syllables[line.first].start
+      or lines.are_packed(@syllables, @lines, at - @rows, at, screen.line_width(@rows))
+  }
 
 pub fn plan(notes: [Note], rows: Rows, lead: Size) -> Show {
   claim succeeds == timeline.can_be_timed(notes)
