@@ -25,6 +25,7 @@
   and those longer than 1.33 s in equal shares.
 - A new part or a long pause starts a new line, unless the pause is inside a word. The end of a
   typed line is only a strong hint, like a rest, punctuation, a repeat sign or a held note.
+- Where a line would be late, short lines on its screen share rows, the narrowest first.
 - A new part or a long pause also starts a new page, unless that would hurry one of its lines.
 - Pages turn a row at a time, from the top, up to 5 seconds ahead (or the lead, if that's longer).
 - A word that's too wide for the screen gets a line of its own, in smaller letters.

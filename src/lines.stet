@@ -42,7 +42,7 @@ spec fn must_break_before(syllables: [Syllable], at: Int) -> Bool {
     and (syllables[at - 1].ending == :part or syllables[at].start - syllables[at - 1].end >= 4000)
 }
 
-spec fn is_good_line(syllables: [Syllable], first: Int, end: Int, max_width: Int) -> Bool {
+pub spec fn is_good_line(syllables: [Syllable], first: Int, end: Int, max_width: Int) -> Bool {
   can_break_before(syllables, end)
     and fits_or_is_one_word(syllables, first, end, max_width)
     and is_sung_in_one_go(syllables, first, end)
@@ -61,12 +61,17 @@ pub spec fn are_packed(
   }
 }
 
-spec fn could_share_row(syllables: [Syllable], upper: Line, lower: Line, max_width: Int) -> Bool {
+pub spec fn could_share_row(
+  syllables: [Syllable],
+  upper: Line,
+  lower: Line,
+  max_width: Int,
+) -> Bool {
   width_of(syllables, upper) + width_of(syllables, lower) <= max_width
     and not must_break_before(syllables, lower.first)
 }
 
-spec fn width_of(syllables: [Syllable], line: Line) -> Int {
+pub spec fn width_of(syllables: [Syllable], line: Line) -> Int {
   if line.end > syllables.size { return 0 }
   syllables[line.first..line.end].sum(syllable => advance(syllable))
 }

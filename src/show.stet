@@ -1,5 +1,6 @@
 // The plan of the whole animation, which the SVG and the cue sheet are both written from.
 import ./countdown { Countdown }
+import ./crowding { Room }
 import ./dot { Hop }
 import ./lines { Line }
 import ./pages { Showing, Span }
@@ -62,7 +63,9 @@ pub fn plan(notes: [Note], rows: Rows, lead: Size) -> Show {
   }
 
   syllables = timeline.time_notes(notes, intro: pages.notice(lead))
-  song_lines = lines.break_lines(syllables, screen.line_width(rows))
+  max_width = screen.line_width(rows)
+  phrases = lines.break_lines(syllables, max_width)
+  song_lines = crowding.join_where_hurried(syllables, phrases, Room { max_width, rows, lead })
   showings = pages.schedule(spans_of(syllables, song_lines), rows, lead)
   hops = dot.hops(syllables)
   countdowns = countdown.countdowns(syllables)

@@ -1,3 +1,4 @@
+import ./cues
 import ./notation
 import ./unfold
 
@@ -14,4 +15,14 @@ const boat = """
 
 test "a short, quick repeat doesn't make lines late" {
   expect planned(boat, rows: 4, lead: 2000).late_lines() == []
+}
+
+fn Show.words(self) -> Text {
+  @lines.map(line => cues.words(@syllables_of(line))).join(" / ")
+}
+
+test "phrases share a row only when a line would be late, and the narrowest go first" {
+  song = "Good-night!\nSleep!\nHush!\nSweet dreams!"
+  expect planned(song, rows: 3, lead: 1000).words() == "Goodnight! / Sleep! / Hush! / Sweet dreams!"
+  expect planned(song, rows: 3, lead: 1001).words() == "Goodnight! / Sleep! Hush! / Sweet dreams!"
 }

@@ -10,8 +10,9 @@ expect_count() {
 printf 'tempo: 90\n|: Hush, lit-tle ba-by, do not say a word. :|x10000\n' > repeats.song
 { echo 'tempo: 90'; yes la- | head -n 99999; echo la; } > one-word.song
 { echo 'tempo: 240'; seq 100000 | awk '{ print "[" $0 "]"; print "la" }'; } > parts.song
+printf 'tempo: 240\n|: la! :|x100000\n' > quick.song
 
-for song in repeats one-word parts; do
+for song in repeats one-word parts quick; do
   "$PROGRAM" $song.song -o $song.svg 2> $song.warnings
   expect_count $song.svg 'class="syllable"' 100000
   "$PROGRAM" $song.song --cues -o $song.cues 2> /dev/null
@@ -19,6 +20,7 @@ for song in repeats one-word parts; do
 done
 
 expect_count repeats.warnings warning 0
+expect_count quick.warnings warning 0
 expect_count one-word.cues ' to ' 1
 expect_count parts.warnings warning 99996  # Only the first page is in time.
 
