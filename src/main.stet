@@ -45,11 +45,7 @@ fn run(options: Options) {
       and warn_of_late_lines(listed) called
   }
 
-  if options.song is some(source)
-      and options.out is some(out)
-      and io.is_same_file(source.path(), out.path()) {
-    fail OutputIsSong {}
-  }
+  if would_overwrite_song(options) { fail OutputIsSong {} }
 
   bytes = io.reader_or_stdin(options.song?.path()).read_all()
   text = bytes.utf8() else fail Problem { source_line: none, message: "the song isn't UTF-8 text" }
@@ -59,6 +55,13 @@ fn run(options: Options) {
 
   output = if options.cues { cues.sheet(planned) } else { svg.draw(written.title, planned) }
   io.save_or_print(options.out?.path(), add => add(output))
+}
+
+fn would_overwrite_song(options: Options) -> Bool {
+  out = options.out else return false
+  if options.song is some(source) { return io.is_same_file(source.path(), out.path()) }
+  :ok(redirected) = Stdin.stat_file() else return false
+  io.stat(out.path()) is some(existing) and existing.is_same_file(redirected)
 }
 
 fn warn_of_late_lines(planned: Show) {
