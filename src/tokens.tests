@@ -39,3 +39,9 @@ expect complaint("_2") == "\"_2\" isn't a rest, which looks like _ or _(2)"
 expect complaint("月") == "there's no stroke letter for \"月\" (U+6708)"
 expect complaint(":|x1") == "a repeat ends with :| to be sung twice, or :|x3 for three times"
 expect complaint("|:la") == "the bar line or repeat sign in \"|:la\" needs spaces around it"
+
+test "a misplaced length or repeat count isn't sung" {
+  word = each("x3", "(x3)", "(2x)", "(2)by", "star2)", "star2", "lit.5")
+  expect complaint("|: la :| {word}")
+    == "\"{word}\" has a stray number. A length looks like la(2), and a repeat like :|x3"
+}
