@@ -45,3 +45,27 @@ test "a misplaced length or repeat count isn't sung" {
   expect complaint("|: la :| {word}")
     == "\"{word}\" has a stray number. A length looks like la(2), and a repeat like :|x3"
 }
+
+type Slip = leave_out | double | swap | add_space | add_hyphen | move_to_front
+
+fn mistyped(word: Str, slip: Slip, at: Size) -> Text {
+  (before, key, after) = (word[..at], word[at..at + 1], word[at + 1..])
+  match slip {
+    :leave_out => "{before}{after}"
+    :double => "{before}{key}{key}{after}"
+    :swap => "{before}{after.first_bytes(1)}{key}{after[min(1, after.size)..]}"
+    :add_space => "{before} {key}{after}"
+    :add_hyphen => "{before}-{key}{after}"
+    :move_to_front => "{key}{after}{before}"
+  }
+}
+
+test "no single slip puts a length or a repeat count on the screen" {
+  word = each("star(2),", "lit(.5)-tle", "la(1/3)--la(12)", "_(6)", ":|x3")
+  typed = mistyped(word, each(Slip.all), each(0..word.size))
+  tokens = read_line(typed) catch _ { return }
+  expect not tokens.any(
+    token => token is :syllable(lyric, _)
+      and lyric.lettering.text.bytes.any(byte => byte.is_digit())
+  )
+}
