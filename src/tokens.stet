@@ -60,17 +60,30 @@ fn read_syllables(word: Str) -> List<Token> {
 
     (text, beats) = split_length(written)
     lettering = letter(if shows_hyphen { "{text}-" } else { text })
-
-    // A stray comma or length would otherwise take a beat, and put all that follows out of time.
-    if not has_letter(text) {
-      fail Mistake { message: "\"{word}\" has a syllable with no letters" }
-    }
+    if find_slip(text) is some(slip) { fail Mistake { message: "\"{word}\" {slip}" } }
 
     ending: song.Ending = if after is none { :word } else { :mid_word }
     tokens.push(:syllable(Lyric { lettering, ending }, beats))
   }
 
   tokens
+}
+
+// Says why this can't be one syllable. If it were sung, all that follows would be out of time.
+fn find_slip(syllable: Str) -> Text? {
+  if not has_letter(syllable) { return "has a syllable with no letters" }
+  bare = unicode.trim_where(syllable, c => unicode.is_punctuation_or_symbol(c))
+  if bare.chars.any(c => c.is_digit()) and not is_ordinal(bare) {
+    return "has a stray number. A length looks like la(2), and a repeat like :|x3"
+  }
+
+  none
+}
+
+// "4th" and "1er" are ordinals, but "2x" is a repeat count.
+fn is_ordinal(text: Str) -> Bool {
+  (_, ending) = unicode.split_prefix_where(text, c => c.is_digit())
+  ending.chars.all(c => unicode.is_letter(c)) and ending.lower_ascii() != "x"
 }
 
 // Takes the length out of a note, so "star(2)," gives "star," and 2. A bracket at the very start of

@@ -23,6 +23,7 @@ expect summary("Rock(1.5)--a--bye") == "Rock-=15/10 mid_word; a- mid_word; bye w
 expect summary("a- _ gain") == "a mid_word; rest; gain word"
 expect summary("|: |: la :| :|x3") == "start; start; la word; 2 times; 3 times"
 expect summary("(hush(2)) (now)") == "(hush)=2/1 word; (now) word"
+expect summary("1st(2), “4th”") == "1st,=2/1 word; “4th” word"
 
 test "a slip that would change the timing is refused" {
   word = each(",", "(2)", "-gain", "a---b")
