@@ -70,3 +70,7 @@ test "no single slip puts a length or a repeat count on the screen" {
       and lyric.lettering.text.bytes.any(byte => byte.is_digit())
   )
 }
+
+test "two words with a dash between them aren't sung as one note" {
+  expect complaint("hush—now") == "\"hush—now\" needs a space or a hyphen after its punctuation"
+}
