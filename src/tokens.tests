@@ -1,3 +1,5 @@
+import ./samples
+
 fn summary(line: Str) -> Text {
   read_line(line)
     .map(token => match token {
@@ -73,4 +75,14 @@ test "no single slip puts a length or a repeat count on the screen" {
 
 test "two words with a dash between them aren't sung as one note" {
   expect complaint("hush—now") == "\"hush—now\" needs a space or a hyphen after its punctuation"
+}
+
+test "only an apostrophe or an ampersand can be inside a syllable" {
+  mark = each(samples.punctuation)
+  if mark is '\'' | '’' | '‘' | '&' {
+    expect summary("o{mark}er") == "o{mark}er word"
+  } else {
+    tokens = read_line("hush{mark}now") catch _ { return }
+    expect tokens.size == 2
+  }
 }
