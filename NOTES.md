@@ -37,6 +37,7 @@
 - Only `title`, `tempo`, `order` and `rhythm` are settings. Any other line with a colon is sung.
 - These are refused: a syllable with no letter, a character with no stroke letter, and a note
   shorter than a millisecond.
-- A syllable can't hold a digit, unless it's like "4th".
+- A syllable can't hold a digit, unless it's like "4th". Between its letters it can have an
+  apostrophe or an ampersand, but no other punctuation, so "hush—now" needs a space or a hyphen.
 - `-o` never overwrites the song, whether it's named or comes by `<`. It can't tell what feeds a
   pipe. A run that fails leaves the old output alone.

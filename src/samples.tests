@@ -11,5 +11,6 @@ pub fn timed(words: Str) -> List<Syllable> {
 }
 
 // All that the font has.
-pub const punctuation: List<Char> = List.filled_by(0x2100, code => Char.of(u32(code)) else ' ')
+pub const punctuation: List<Char> = List
+  .filled_by(0x2100, code => Char.of(u32(code)) else ' ')
   .filter(c => glyphs.shape(c) is not none and unicode.is_punctuation_or_symbol(c))

@@ -77,7 +77,12 @@ fn find_slip(syllable: Str) -> Text? {
     return "has a stray number. A length looks like la(2), and a repeat like :|x3"
   }
 
+  if bare.chars.any(parts_words) { return "needs a space or a hyphen after its punctuation" }
   none
+}
+
+fn parts_words(c: Char) -> Bool {
+  unicode.is_punctuation_or_symbol(c) and c is not '\'' | '’' | '‘' | '&'
 }
 
 // "4th" and "1er" are ordinals, but "2x" is a repeat count.
