@@ -49,3 +49,8 @@ test "words have to fit a borrowed rhythm" {
   )
   expect complaint("tempo: 90\n[a]\nla _ la\n[b]\n{text}") == message
 }
+
+test "words between two pairs of brackets aren't taken for a heading" {
+  expect complaint("tempo: 90\n[G] Twin-kle [C]\nlit-tle star")
+    == "line 2: a heading such as [verse 1] needs a line to itself"
+}
