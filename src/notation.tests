@@ -54,3 +54,10 @@ test "words between two pairs of brackets aren't taken for a heading" {
   expect complaint("tempo: 90\n[G] Twin-kle [C]\nlit-tle star")
     == "line 2: a heading such as [verse 1] needs a line to itself"
 }
+
+test "a word that shares its line with brackets is sung, or the line is refused" {
+  before = each("", "[a]", "[a] ", "[a] [b] ", "[]", "[[a]]", "]")
+  after = each("", "[c]", " [c]", "[]", " [c] # [d]", "]", "[")
+  written = read_song("tempo: 90\n{before}hush{after}\nnow") catch _ { return }
+  expect unfold.unfold(written).filter_map(note => note.lyric?.lettering.text) == ["hush", "now"]
+}
