@@ -35,7 +35,9 @@ pub fn read_song(text: Str) -> Song {
 }
 
 fn Reader.read_line(edit self, line: Str) {
-  if line.strip_prefix("[")?.strip_suffix("]") is some(heading) {
+  if line.strip_prefix("[") is some(bracketed) {
+    (heading, some("")) = bracketed.cut(']')
+      else fail Mistake { message: "a heading such as [verse 1] needs a line to itself" }
     @start_part(@read_name(heading))
     return
   }
