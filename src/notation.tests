@@ -61,3 +61,7 @@ test "a word that shares its line with brackets is sung, or the line is refused"
   written = read_song("tempo: 90\n{before}hush{after}\nnow") catch _ { return }
   expect unfold.unfold(written).filter_map(note => note.lyric?.lettering.text) == ["hush", "now"]
 }
+
+test "a comment ends at a soft line break" {
+  expect unfold.unfold(read_song("tempo: 90\nhush # softly\u{2028}ba-by")).size == 3
+}
