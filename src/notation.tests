@@ -1,3 +1,4 @@
+import ./model { Order, Score, Step }
 import ./unfold
 
 fn complaint(text: Str) -> Text {
@@ -64,4 +65,26 @@ test "a word that shares its line with brackets is sung, or the line is refused"
 
 test "a comment ends at a soft line break" {
   expect unfold.unfold(read_song("tempo: 90\nhush # softly\u{2028}ba-by")).size == 3
+}
+
+table LineEnd         | written: Str {
+  lf                  | "\n"
+  cr_lf               | "\r\n"
+  cr                  | "\r"
+  vertical_tab        | "\u{b}"
+  form_feed           | "\u{c}"
+  next_line           | "\u{85}"
+  line_separator      | "\u{2028}"
+  paragraph_separator | "\u{2029}"
+}
+
+test "comments and the ways that lines end don't change a song" (
+  steps: List<Step>,
+  order: Order,
+  ends: [LineEnd; 3],
+) {
+  plain = "title: Hush\n{Score(steps, order).text}"
+  var retyped = ""
+  for at, line in plain.lines() { retyped.add("{line}# softly{ends[at % 3].written}") }
+  expect read_song(retyped) == read_song(plain)
 }
