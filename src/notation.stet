@@ -23,7 +23,7 @@ type Reader {
 
 pub fn read_song(text: Str) -> Song {
   var reader = Reader {}
-  for index, line in text.trim_prefix("\u{feff}").lines() {
+  for index, line in typed_lines(text.trim_prefix("\u{feff}")) {
     reader.source_line = index + 1
     reader.read_line(unicode.trim(line.cut('#').0)) catch Mistake(mistake) {
       fail Problem { source_line: index + 1, message: mistake.message }
@@ -32,6 +32,16 @@ pub fn read_song(text: Str) -> Song {
 
   reader.finish_part()
   Song { title: reader.title, parts: reader.parts, order: reader.sung_order() }
+}
+
+// Pasted text may end its lines in any of the ways that Unicode allows.
+fn typed_lines(text: Str) -> List<Str> {
+  text.lines().flat_map(
+    line => unicode.split_where(
+      line,
+      c => c is '\r' | '\u{b}' | '\u{c}' | '\u{85}' | '\u{2028}' | '\u{2029}',
+    )
+  )
 }
 
 fn Reader.read_line(edit self, line: Str) {
