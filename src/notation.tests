@@ -88,3 +88,7 @@ test "comments and the ways that lines end don't change a song" (
   for at, line in plain.lines() { retyped.add("{line}# softly{ends[at % 3].written}") }
   expect read_song(retyped) == read_song(plain)
 }
+
+test "a setting can have a no-break space before its colon, as in French" {
+  expect read_song("tempo\u{a0}: 90\nla") == read_song("tempo : 90\nla")
+}
