@@ -53,7 +53,7 @@ fn Reader.read_line(edit self, line: Str) {
   }
 
   (key, value) = line.cut(':')
-  match (key.trim().lower_ascii()[..], value) {
+  match (unicode.trim(key).lower_ascii()[..], value) {
     ("title", some(title)) => @title = tokens.letter(single_spaced(title))
     ("tempo", some(tempo)) => @tempo = read_tempo(unicode.trim(tempo))
     ("order", some(names)) => for name in names.split(',') { @order.push(@read_name(name)) }
