@@ -1,4 +1,5 @@
 // Judges where the music's phrases end.
+import unicode
 import ./timeline { Syllable }
 
 pub const long_pause = 4000
@@ -25,11 +26,17 @@ pub fn strength(last: Syllable, next: Syllable) -> Strength {
   min(rest + held_note + typed_line + punctuation(last.lettering.text), 100)
 }
 
+// The clearest of the marks after the last letter.
 fn punctuation(text: Str) -> Strength {
-  match text.char_list().last_where(c => c is not '"' | '”' | '“' | '»' | '\'' | '’' | ')') {
-    some('.' | '!' | '?' | '…') => 70
-    some(';' | ':' | '—' | '–') => 55
-    some(',') => 40
+  (_, marks) = unicode.split_suffix_where(text, c => unicode.is_punctuation_or_symbol(c))
+  marks.chars.map(mark_strength).max() else 0
+}
+
+fn mark_strength(mark: Char) -> Strength {
+  match mark {
+    '.' | '!' | '?' | '…' => 70
+    ';' | ':' | '—' | '–' => 55
+    ',' => 40
     else => 0
   }
 }
