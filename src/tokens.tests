@@ -86,3 +86,7 @@ test "only an apostrophe or an ampersand can be inside a syllable" {
     expect tokens.size == 2
   }
 }
+
+test "a bracket can follow an opening quotation mark" {
+  expect summary("“(hush) now”") == "“(hush) word; now” word"
+}
