@@ -90,3 +90,9 @@ test "only an apostrophe or an ampersand can be inside a syllable" {
 test "a bracket can follow an opening quotation mark" {
   expect summary("“(hush) now”") == "“(hush) word; now” word"
 }
+
+test "any two of the font's marks can open a syllable" {
+  marks = samples.punctuation.filter(mark => mark != '-')
+  opening = "{each(marks)}{each(marks)}"
+  expect summary("{opening}hush(2)") == "{opening}hush=2/1 word"
+}
