@@ -91,11 +91,11 @@ fn is_ordinal(text: Str) -> Bool {
   ending.chars.all(c => unicode.is_letter(c)) and ending.lower_ascii() != "x"
 }
 
-// Takes the length out of a note, so "star(2)," gives "star," and 2. A bracket at the very start of
-// a syllable is part of the words.
+// Takes the length out of a note, so "star(2)," gives "star," and 2. A bracket before a syllable's
+// first letter is part of the words.
 fn split_length(written: Str) -> (Text, Fraction?) {
-  bracket = if written.starts_with("(") { "(" } else { "" }
-  (before, some(bracketed)) = written.trim_prefix("(").cut('(') else return (written, none)
+  (opening, note) = unicode.split_prefix_where(written, c => c != '_' and not unicode.is_letter(c))
+  (before, some(bracketed)) = note.cut('(') else return (written, none)
   (inside, after) = bracketed.cut(')')
   (some(beats), some(punctuation)) = (fraction.parse(inside), after) else fail Mistake {
     message: "the length in \"{written}\" should look like (2), (1.5) or (1/3)",
@@ -105,7 +105,7 @@ fn split_length(written: Str) -> (Text, Fraction?) {
     fail Mistake { message: "a length ends a syllable, so \"{written}\" needs a hyphen or a space" }
   }
 
-  ("{bracket}{before}{punctuation}", beats)
+  ("{opening}{before}{punctuation}", beats)
 }
 
 fn has_letter(text: Str) -> Bool { text.chars.any(c => unicode.is_letter(c)) }
