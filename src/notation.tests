@@ -92,3 +92,9 @@ test "comments and the ways that lines end don't change a song" (
 test "a setting can have a no-break space before its colon, as in French" {
   expect read_song("tempo\u{a0}: 90\nla") == read_song("tempo : 90\nla")
 }
+
+test "a word that runs over a borrowed repeat sign is told of the sign" {
+  tune = each("la |: la :|", "|: la :| la", "la _ |: _ la :|")
+  expect complaint("tempo: 90\n[a]\n{tune}\n[b]\nrhythm: a\nba-by")
+    == "line 6: the word that stops at \"ba\" has to end before the repeat sign in its rhythm"
+}
