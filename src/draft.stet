@@ -54,6 +54,11 @@ fn fit(token: Token, edit rhythm: List<Mark>) -> List<Token> {
       :repeat_end(times) => :repeat_end(times)
     })
 
+    if is_placed and lyric.ending == :mid_word and mark is not :note(_) {
+      word = "the word that stops at \"{lyric.lettering.text}\""
+      fail Mistake { message: "{word} has to end before the repeat sign in its rhythm" }
+    }
+
     if is_sung(mark) { is_placed = true }
     _ = rhythm.pop()
   }
