@@ -77,6 +77,13 @@ test "the animation is printed or saved, but never over the song" with scenarios
   })
 }
 
+test "a kill, a power cut or a failing disk leaves the old output or the new" with scenarios {
+  with_tool(() => {
+    expect run_command("hush.song --cues -o out") == CommandResult {}
+    scenarios.check_all_or_nothing("hush.song -o out")
+  })
+}
+
 test "the song's words are escaped" with scenarios {
   with_tool(() => {
     printed = run_command("", input: "title: Me & you\ntempo: 60\nR&B").stdout
