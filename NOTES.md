@@ -10,6 +10,15 @@
   So a chorus that slows at its end starts at full speed each time.
 - **Should a song's size be limited?** The spec gives no limit, but a mistyped repeat count could
   use all of the machine's memory. So a run stops at 100,000 notes, and `--max-notes` lifts that.
+  That doesn't bound a file made to be costly: 2,000 verses that borrow a rhythm of 10,000 rests
+  (57 KB) take 2 GB before they're refused. If songs may come from strangers, reading needs a limit.
+- **May a phrase be split to keep a line from being late?** Not now: whole lines are joined where
+  they fit, and any line that's still late is reported. Moving breaks could cure a few more.
+- **Can a number or a sign stand alone?** "1, 2, buck-le", "you & me" and the French "vous ?" are
+  refused, since a stray length or comma would look the same. They could be sung, or attached to
+  the word before.
+- **Should a likely slip get a warning?** A part that `order:` leaves out isn't sung, and a
+  misspelled setting such as `rythm: chorus` is sung as words. Either may be meant, so both are quiet.
 
 ## Rules that must always hold
 1. The dot lands on every sung syllable exactly once, in order.
@@ -33,11 +42,13 @@
   one with its own length keeps that. A borrowed rest has the tempo of the syllable before it, or
   else of the verse's first.
 - A word can't run over a repeat sign, even a borrowed one, or past the end of its part.
-- A part that `order:` leaves out isn't sung. Names and settings ignore case.
+- Names and settings ignore case. A second `order:` adds to the first, and a second `title:`
+  replaces it.
+- A heading has a line to itself. Any of Unicode's line breaks ends a typed line.
 - Only `title`, `tempo`, `order` and `rhythm` are settings. Any other line with a colon is sung.
 - These are refused: a syllable with no letter, a character with no stroke letter, and a note
   shorter than a millisecond.
-- A syllable can't hold a digit, unless it's like "4th". Between its letters it can have an
+- Digits can only start a syllable, as in "4th". Between its letters it can have an
   apostrophe or an ampersand, but no other punctuation, so "hush—now" needs a space or a hyphen.
 - `-o` never overwrites the song, whether it's named or comes by `<`. It can't tell what feeds a
   pipe. A run that fails leaves the old output alone.
