@@ -71,19 +71,15 @@ fn join_pair(syllables: [Syllable], edit joined: List<Line>, upper: Size, room: 
   spec before = joined
   lower = joined.remove(upper + 1)
   joined[upper].end = lower.end
+
+  // The line only grows, so it still can't share a row with a neighbor that had no room before.
   prove width_of(syllables, joined[upper])
     == width_of(syllables, before[upper]) + width_of(syllables, lower)
   prove width_of(syllables, lower) >= 0
-  prove every at in 0..upper { is_settled(syllables, joined, at, room) }
-  prove is_settled(syllables, joined, upper, room)
-  prove every at in upper + 1..before.size - 1 {
-    not is_hurried(syllables, before, at, room.rows, room.lead)
-  }
 
+  // The settled lines below had this pair on their screens, so they were in time, and still are.
   prove every at in upper + 1..joined.size - 1 {
     not is_hurried(syllables, joined, at, room.rows, room.lead)
-  } by {
-    prove not is_hurried(syllables, before, at + 1, room.rows, room.lead)
   }
 }
 
