@@ -18,7 +18,8 @@
   refused, since a stray length or comma would look the same. They could be sung, or attached to
   the word before.
 - **Should a likely slip get a warning?** A part that `order:` leaves out isn't sung, and a
-  misspelled setting such as `rythm: chorus` is sung as words. Either may be meant, so both are quiet.
+  misspelled setting such as `rythm: chorus` is sung as words. Both are quiet, as either may
+  be meant.
 
 ## Rules that must always hold
 1. The dot lands on every sung syllable exactly once, in order.
@@ -48,7 +49,7 @@
 - Only `title`, `tempo`, `order` and `rhythm` are settings. Any other line with a colon is sung.
 - These are refused: a syllable with no letter, a character with no stroke letter, and a note
   shorter than a millisecond.
-- Digits can only start a syllable, as in "4th". Between its letters it can have an
+- Digits can only start a syllable, as in "4th". Between its letters a syllable can have an
   apostrophe or an ampersand, but no other punctuation, so "hush—now" needs a space or a hyphen.
 - `-o` never overwrites the song, whether it's named or comes by `<`. It can't tell what feeds a
   pipe. A run that fails leaves the old output alone.
