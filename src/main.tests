@@ -92,6 +92,39 @@ test "the song's words are escaped" with scenarios {
   })
 }
 
+test "words stand apart, and each is drawn as if it were one syllable" with scenarios {
+  with_tool(() => {
+    gaps = letter_gaps(watch_words("Hush, lit-tle ba-by").syllables)
+    expect as_read("Hush,littlebaby", gaps) == "Hush, little baby"
+    expect gaps == letter_gaps(watch_words("Hush, little baby").syllables)
+  })
+}
+
+fn watch_words(typed: Str) -> Seen {
+  viewer.watch(run_command("", input: "tempo: 60\n{typed}").stdout)
+}
+
+// The distance from each letter's strokes to those of the next.
+fn letter_gaps(line: [viewer.Syllable]) -> List<F64> {
+  extents = line.flat_map(drawn => drawn.extents)
+  List.filled_by(extents.size - 1, at => extents[at + 1].left - extents[at].right)
+}
+
+// Puts a space wherever a reader would see one. No gap may leave them in doubt: within a word it's
+// less than half of a small letter's height, and between words it's at least twice the widest of
+// those. Nor may two letters touch, with a pen that's 8 units wide.
+fn as_read(letters: Str, gaps: [F64]) -> Text {
+  var text = ""
+  for at, letter in letters.char_list() {
+    text.push_char(letter)
+    gap = gaps.get(at) else continue
+    expect 8.0 < gap <= 20.0 or gap >= 40.0
+    if gap >= 40.0 { text.add(" ") }
+  }
+
+  text
+}
+
 type LeadSeconds = Int where 0 <= it <= 7
 
 test "the SVG of any song keeps every rule" (
@@ -143,6 +176,7 @@ fn expect_every_rule(score: Score, rows: screen.Rows, lead: LeadSeconds) {
     expect_dot_to_hop_between_beats(seen, sung)
     expect_lines_whole_and_steady(seen, sung)
     expect_lines_on_screen(seen)
+    expect_words_whole_and_apart(seen, sung)
     expect_countdown_after_each_pause(seen, sung)
     expect ran.stderr == warnings_for(seen, sung, lead)
     expect run_command("{options} --cues", input: score.text)
@@ -214,6 +248,13 @@ fn expect_lines_on_screen(seen: Seen) {
   for line in seen.syllables.chunks_by(drawn => drawn.line) {
     expect seen.screen.left < line[0].left and line[line.size - 1].right < seen.screen.right - 80.0
     for at in 1..line.size { expect line[at - 1].right < line[at].left }
+  }
+}
+
+fn expect_words_whole_and_apart(seen: Seen, sung: [Sung]) {
+  for line in seen.syllables.chunks_by(drawn => drawn.line) {
+    typed = words(sung_in_line(seen, sung, line[0].line))
+    expect as_read(typed.replace(" ", ""), letter_gaps(line)) == typed
   }
 }
 

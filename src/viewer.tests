@@ -2,19 +2,24 @@
 // units of the stage, which is the group that holds the lines and the dot.
 import ./elements { Element }
 import ./glyphs
+import ./ink { Ink }
 import ./player { Dot }
 
 pub data Fades { appears: Int = 0, shown: Int = 0, leaves: Int = 0, gone: Int = 0 }
 pub data Line { y: Int, fades: Fades }
 
+// How far a letter's strokes reach, from the start of its line and before that's shrunk to fit.
+pub data Extent { left: F64, right: F64 }
+
 // `left` and `right` are where the first and last letters start, and `middle` is halfway between
-// the syllable's two edges.
+// the syllable's two edges. There's an extent for each character that isn't a space.
 pub data Syllable {
   text: Text,
   line: Int,
   left: F64,
   right: F64,
   middle: F64,
+  extents: List<Extent>,
   lights_up: Int,
   dims: Int,
 }
@@ -37,7 +42,7 @@ pub fn watch(svg: Str) -> Seen {
   root = elements.parse(svg)
   expect root.name == "svg" and root.text("xmlns") == "http://www.w3.org/2000/svg"
   expect root.text("viewBox") == "0 0 1280 720"
-  font = root.child(child => child.name == "defs").children.map(path => "#{path.text("id")}")
+  font = read_font(root.child(child => child.name == "defs"))
   foreground = root.child(child => child.name == "g")
   stage = foreground.child(group => group.children.any(is_dot))
 
@@ -63,6 +68,17 @@ pub fn watch(svg: Str) -> Seen {
   seen
 }
 
+// What each link to a letter draws, which for a space is nothing.
+type Font = Map<Text, Ink?>
+
+fn read_font(definitions: Element) -> Font {
+  Map.of(definitions.children, path => {
+    strokes = path.text("d")
+    drawn: Ink? = if strokes.is_empty() { none } else { Ink(strokes) }
+    ("#{path.text("id")}", drawn)
+  })
+}
+
 fn is_dot(element: Element) -> Bool { element.get("id") == "dot" }
 
 fn screen_edges(stage: Element) -> Edges {
@@ -75,7 +91,7 @@ fn screen_edges(stage: Element) -> Edges {
   }
 }
 
-fn Seen.add_line(edit self, line: Element, font: [Text]) {
+fn Seen.add_line(edit self, line: Element, font: Font) {
   (x, y, scale) = transform(line)
   for syllable in line.children {
     if syllable.get("class") != "syllable" { continue }
@@ -90,6 +106,7 @@ fn Seen.add_line(edit self, line: Element, font: [Text]) {
       left,
       right,
       middle: (left + right + scale * F64(last_letter.width)) / 2.0,
+      extents: letters(syllable).filter_map(letter => extent(letter, font)),
       lights_up: colors[0].ms("begin"),
       dims: colors[1].ms("begin"),
     })
@@ -130,8 +147,14 @@ fn letters(element: Element) -> List<Element> {
   element.children.filter(child => child.name == "use")
 }
 
+fn extent(letter: Element, font: Font) -> Extent? {
+  drawn = try (font.get(letter.text("href")) else panic("a letter isn't defined"))
+  x = F64(letter.number("x"))
+  Extent { left: x + drawn.left, right: x + drawn.right }
+}
+
 // A letter that the SVG doesn't define would be left blank.
-fn spelled(element: Element, font: [Text]) -> Text {
+fn spelled(element: Element, font: Font) -> Text {
   var text = ""
   for letter in letters(element) {
     link = letter.text("href")
