@@ -43,6 +43,26 @@ test "a line that can't be shown early enough is reported" with scenarios {
   })
 }
 
+test "a misspelled setting is sung, with a warning" with scenarios {
+  song = "tempo: 60\n[chorus]\nHush(2) now(2)\n[v2]\nrythm: chorus\nSleep tight\n"
+  stdout = """
+    page 1
+      0:00.000 to 0:14.200  Hush now
+        0:05.000  Hush
+        0:07.000  now
+      0:00.000 to 0:14.200  rythm: chorus Sleep tight
+        0:09.000  rythm:
+        0:10.000  chorus
+        0:11.000  Sleep
+        0:12.000  tight
+
+    """
+  stderr = "bouncing-dot: warning: line 5: \"rythm:\" isn't a setting, so it's sung\n"
+  with_tool(() => {
+    expect run_command("--cues", input: song) == CommandResult { stdout, stderr }
+  })
+}
+
 test "a mistake in the song exits with 1, and a missing file with 2" with scenarios {
   with_tool(() => {
     expect run_command("", input: "tempo: 60\nla ,")
