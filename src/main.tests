@@ -17,6 +17,10 @@ fn refusal(exit_code: u8, message: Str) -> CommandResult {
   CommandResult { exit_code, stderr: "bouncing-dot: {message}\n" }
 }
 
+fn warned(messages: [Text]) -> Text {
+  messages.map(message => "bouncing-dot: warning: {message}\n").join("")
+}
+
 test "the cue sheet says what happens when" with scenarios {
   sheet = """
     page 1
@@ -60,6 +64,34 @@ test "a misspelled setting is sung, with a warning" with scenarios {
   stderr = "bouncing-dot: warning: line 5: \"rythm:\" isn't a setting, so it's sung\n"
   with_tool(() => {
     expect run_command("--cues", input: song) == CommandResult { stdout, stderr }
+  })
+}
+
+test "a label is one word of letters, however its accents and spaces are typed" with scenarios {
+  word = each("Chorus", "A", "Refrão", "Refra\u{303}o")
+  line = each("{word}:", " \t{word}: la said: la", "{word}\u{a0} :la")
+  with_tool(() => {
+    ran = run_command("--cues", input: "tempo: 60\n{line}")
+    expect ran.exit_code == 0
+    expect ran.stderr == warned(["line 2: \"{word}:\" isn't a setting, so it's sung"])
+  })
+}
+
+test "other colons bring no warning" with scenarios {
+  line = each(
+    "She said: hush",
+    "Hush(1): sleep",
+    "Cho-rus: sleep",
+    "Don't: sleep",
+    "2nd: sleep",
+    ":hush",
+    "hush # Chorus: softly",
+    "|: hush\nnow :|",
+    "|: hush\nnow :|x3 said:",
+  )
+  with_tool(() => {
+    ran = run_command("--cues", input: "tempo: 60\n{line}")
+    expect ran.exit_code == 0 and ran.stderr == ""
   })
 }
 
@@ -198,7 +230,7 @@ fn expect_every_rule(score: Score, rows: screen.Rows, lead: LeadSeconds) {
     expect_lines_on_screen(seen)
     expect_words_whole_and_apart(seen, sung)
     expect_countdown_after_each_pause(seen, sung)
-    expect ran.stderr == warnings_for(seen, sung, lead)
+    expect ran.stderr == warned(score.warnings()) + warnings_for(seen, sung, lead)
     expect run_command("{options} --cues", input: score.text)
       == CommandResult { stdout: cue_sheet_for(seen, sung), stderr: ran.stderr }
   })

@@ -18,6 +18,7 @@ pub table Tempo | per_minute: Int {
 pub table Word | syllables: Str {
   short        | "la"
   comma        | "hush,"
+  colon        | "said:"
   stop         | "ba-by."
   long         | "twin-kl-ing"
   too_wide     | "WWWWWWWWWW-MMMMMMMMMM-WWWWWWWWWW"
@@ -40,6 +41,7 @@ pub type Step =
   | rest(Length)
   | tempo(Tempo)
   | new_line
+  | label(Length)
   | repeat_start
   | repeat_end(Repeat)
   | new_part
@@ -58,6 +60,7 @@ type Note {
   tempo: Tempo,
   signs: Int,
   source_line: Int,
+  label: Text? = none,  // its word, if that starts a line and has a colon after it
 }
 
 fn Note.ticks(self) -> Int {
@@ -114,6 +117,10 @@ fn Score.follow(edit self, step: Step) {
       @tempo = tempo
     }
     :new_line => @text.add("\n")
+    :label(length) => {
+      @follow(:new_line)
+      @follow(:word(:colon, length))
+    }
     :repeat_start => if @repeat_starts.size < 2 {
       @add_sign("|:")
       @repeat_starts.push(@current.route.size)
@@ -153,8 +160,10 @@ fn Score.add_sign(edit self, sign: Str) {
 }
 
 fn Score.write_syllable(edit self, syllable: Str, ends_word: Bool, length: Length) -> Note {
+  var note = @note(syllable, ends_word, length)
+  if @text.ends_with("\n") { note.label = syllable.strip_suffix(":") }
   @text.add(syllable + length.written + if ends_word { " " } else { "-" })
-  @note(syllable, ends_word, length)
+  note
 }
 
 fn Score.add_syllable(edit self, syllable: Str, ends_word: Bool, length: Length) {
@@ -227,4 +236,18 @@ pub fn Score.sung(self, intro: Int) -> List<Sung> {
   }
 
   sung
+}
+
+// What the librarian should be told of what she typed, from the top of the file down.
+pub fn Score.warnings(self) -> List<Text> {
+  var warnings = List<Text>()
+  for position, part in @finished {
+    if not @order.has(position) { continue }
+    for note in part.notes {
+      label = note.label else continue
+      warnings.push("line {note.source_line}: \"{label}:\" isn't a setting, so it's sung")
+    }
+  }
+
+  warnings
 }
