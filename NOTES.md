@@ -1,5 +1,9 @@
 # Notes
 
+## Open questions
+- **Is the colon of `:|` a line's first colon?** It's taken not to be, so `now :|` brings no warning
+  of a label. No "now:" reaches the screen.
+
 ## Rules that must always hold
 1. The dot lands on every sung syllable exactly once, in order.
 2. It lands on the syllable's beat, however long the song is and however its tempo changes.
@@ -33,6 +37,8 @@
   replaces it.
 - A heading has a line to itself. Any of Unicode's line breaks ends a typed line.
 - Only `title`, `tempo`, `order` and `rhythm` are settings. Any other line with a colon is sung.
+- A likely slip is warned of once per typed line, in the file's order, before any late lines. It
+  changes neither the output nor the exit code. A song that's refused gets no warnings.
 - These are refused: a syllable with no letter, a character with no stroke letter, and a note
   shorter than a millisecond.
 - Digits can only start a syllable, as in "4th". Between its letters a syllable can have an

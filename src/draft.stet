@@ -1,11 +1,12 @@
 // Builds a verse or a chorus from its tokens, and checks that its words and repeats are complete.
 import ./fraction { Fraction }
 import ./problem { Problem }
-import ./song { Lyric, Mark, Note, Part }
+import ./song { Excerpt, Lyric, Mark, Note, Part }
 import ./tokens { Mistake, Token }
 
 pub type Draft {
   marks: List<Mark> = [],
+  labels: List<Excerpt> = [],
   open_repeats: List<Int> = [],  // the source line of each |: that's waiting for its :|
   last_syllable: Size? = none,   // a position in marks
   rhythm: List<Mark>? = none,    // what's left of a borrowed rhythm, with the next mark last
@@ -24,6 +25,8 @@ pub fn Draft.borrow_rhythm(edit self, part: Part) {
 
   @rhythm = part.marks.reversed()
 }
+
+pub fn Draft.add_label(edit self, take label: Excerpt) { @labels.push(label) }
 
 pub fn Draft.add_line(edit self, line: [Token], tempo: Fraction, source_line: Int) {
   for token in line {
@@ -87,7 +90,7 @@ pub fn Draft.finish(self, heading_line: Int) -> Part {
     fail Problem { source_line, message: "this repeat has no :| to end it" }
   }
 
-  Part { marks: @marks }
+  Part { marks: @marks, labels: @labels }
 }
 
 fn Draft.add_token(edit self, token: Token, tempo: Fraction, source_line: Int) {

@@ -6,6 +6,7 @@ import ./notation
 import ./problem { Problem }
 import ./screen
 import ./show { Show }
+import ./slips
 import ./song { Song }
 import ./svg
 import ./timeline
@@ -32,16 +33,19 @@ spec fn is_as_asked(planned: Show, written: Song, options: Options) -> Bool {
 }
 
 fn run(options: Options) {
-  // What's written out is a show of the song that was read, and its late lines have been reported.
+  // What's written out is a show of the song that was read, and its likely slips and late lines
+  // have been reported.
   claim before svg.draw(_, drawn) {
     last notation.read_song returned parsed
       and is_as_asked(drawn, parsed, options)
+      and warn_of_slips(parsed) called
       and warn_of_late_lines(drawn) called
   }
 
   claim before cues.sheet(listed) {
     last notation.read_song returned parsed
       and is_as_asked(listed, parsed, options)
+      and warn_of_slips(parsed) called
       and warn_of_late_lines(listed) called
   }
 
@@ -51,6 +55,7 @@ fn run(options: Options) {
   text = bytes.utf8() else fail Problem { source_line: none, message: "the song isn't UTF-8 text" }
   written = notation.read_song(text)
   planned = show.plan(unfold.unfold(written, options.max_notes), options.rows, options.lead.ms())
+  warn_of_slips(written)
   warn_of_late_lines(planned)
 
   output = if options.cues { cues.sheet(planned) } else { svg.draw(written.title, planned) }
@@ -62,6 +67,18 @@ fn would_overwrite_song(options: Options) -> Bool {
   if options.song is some(source) { return io.is_same_file(source.path(), out.path()) }
   :ok(redirected) = Stdin.stat_file() else return false
   io.stat(out.path()) is some(existing) and existing.is_same_file(redirected)
+}
+
+fn warn_of_slips(written: Song) {
+  claim every slip in slips.find(written) { warn_of_slip(slip) called }
+
+  for slip in slips.find(written) { warn_of_slip(slip) }
+}
+
+fn warn_of_slip(slip: Problem) {
+  claim io.print_error called
+
+  io.print_error("bouncing-dot: warning: {slip}")
 }
 
 fn warn_of_late_lines(planned: Show) {

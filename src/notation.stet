@@ -4,7 +4,7 @@ import ./draft { Draft }
 import ./font { Lettering }
 import ./fraction { Fraction }
 import ./problem { Problem }
-import ./song { Part, Song }
+import ./song { Excerpt, Part, Song }
 import ./tokens { Mistake }
 
 // A part's name, where it's written in a heading or in the order.
@@ -112,4 +112,15 @@ fn Reader.read_words(edit self, line: Str) {
   if line.is_empty() { return }
   tempo = @tempo else fail Mistake { message: "put a line such as \"tempo: 90\" before the words" }
   @draft.add_line(tokens.read_line(line), tempo, @source_line)
+  if find_label(line) is some(text) {
+    @draft.add_label(Excerpt { text, source_line: @source_line })
+  }
+}
+
+// Finds the "Chorus" of "Chorus: Hush now", which is one word of letters before the first colon.
+fn find_label(line: Str) -> Str? {
+  (before, some(after)) = line.cut(':') else return none
+  if after.starts_with("|") { return none }  // That's a repeat sign, whose colon isn't shown.
+  word = unicode.trim(before)
+  if not word.is_empty() and unicode.graphemes(word).all(tokens.has_letter) { word } else { none }
 }

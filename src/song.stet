@@ -13,8 +13,14 @@ pub data Note { lyric: Lyric?, beats: Fraction, tempo: Fraction, source_line: In
 pub type Times = Int where it >= 2
 pub type Mark = note(Note) | repeat_start | repeat_end(Times)
 
+// A piece of the song's file, just as it was typed.
+pub data Excerpt { text: Text, source_line: Int }
+
 // A verse or a chorus. Each of its repeats is closed, and holds at least one note.
-pub data Part { marks: List<Mark> }
+pub data Part {
+  marks: List<Mark>,
+  labels: List<Excerpt>,  // those of its words that look like a setting's name
+}
 
 // `order` holds positions in `parts`, as they're sung.
 pub data Song { title: Lettering?, parts: List<Part>, order: List<Size> }

@@ -108,7 +108,7 @@ fn split_length(written: Str) -> (Text, Fraction?) {
   ("{opening}{before}{punctuation}", beats)
 }
 
-fn has_letter(text: Str) -> Bool { text.chars.any(c => unicode.is_letter(c)) }
+pub fn has_letter(text: Str) -> Bool { text.chars.any(c => unicode.is_letter(c)) }
 
 pub fn letter(text: Str) -> Lettering {
   Lettering(text) catch missing {
