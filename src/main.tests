@@ -95,6 +95,21 @@ test "other colons bring no warning" with scenarios {
   })
 }
 
+test "a verse that the order leaves out brings a warning" with scenarios {
+  song = "tempo: 60\norder: verse 1\n[Verse 1]\nHush(2) now(2)\n[Verse 2]\nSleep tight\n"
+  stdout = """
+    page 1
+      0:00.000 to 0:10.200  Hush now
+        0:05.000  Hush
+        0:07.000  now
+
+    """
+  stderr = warned(["line 5: [Verse 2] isn't in the order, so it isn't sung"])
+  with_tool(() => {
+    expect run_command("--cues", input: song) == CommandResult { stdout, stderr }
+  })
+}
+
 test "a mistake in the song exits with 1, and a missing file with 2" with scenarios {
   with_tool(() => {
     expect run_command("", input: "tempo: 60\nla ,")
