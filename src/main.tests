@@ -110,6 +110,33 @@ test "a verse that the order leaves out brings a warning" with scenarios {
   })
 }
 
+test "likely slips come once each, in the file's order, before late lines" with scenarios {
+  song = """
+    tempo: 60
+    order: b, a, b
+    [Old  TUNE]
+    Unsung:
+    [a]
+    rhythm: old tune
+    One:
+    [pause]
+    _
+    [b]
+    Two:
+    """
+  with_tool(() => {
+    ran = run_command(each("--rows 2", "--rows 2 --cues"), input: song)
+    expect ran.exit_code == 0
+    expect ran.stderr == warned([
+      "line 3: [Old  TUNE] isn't in the order, so it isn't sung",
+      "line 7: \"One:\" isn't a setting, so it's sung",
+      "line 8: [pause] isn't in the order, so it isn't sung",
+      "line 11: \"Two:\" isn't a setting, so it's sung",
+      "line 11: \"Two:\" at 0:07.000 is shown 1s ahead, not 2s",
+    ])
+  })
+}
+
 test "a mistake in the song exits with 1, and a missing file with 2" with scenarios {
   with_tool(() => {
     expect run_command("", input: "tempo: 60\nla ,")

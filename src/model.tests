@@ -74,6 +74,7 @@ pub type Score {
   pub readonly text: Text = "tempo: 60\n",
   tempo: Tempo = :steady,
   finished: List<Part> = [],
+  heading_lines: Map<Int, Int> = Map(),  // by the part's position
   order: List<Int> = [],
   current: Part = Part {},
   repeat_starts: List<Int> = [],
@@ -142,9 +143,17 @@ fn Score.follow(edit self, step: Step) {
   }
 }
 
+fn Score.source_line(self) -> Int { @text.count("\n") + 1 }
+
 fn Score.note(self, take text: Text?, ends_word: Bool, length: Length) -> Note {
-  source_line = @text.count("\n") + 1
-  Note { text, ends_word, length, tempo: @tempo, signs: @current.signs, source_line }
+  Note {
+    text,
+    ends_word,
+    length,
+    tempo: @tempo,
+    signs: @current.signs,
+    source_line: @source_line(),
+  }
 }
 
 fn Part.add(edit self, take note: Note) {
@@ -152,7 +161,11 @@ fn Part.add(edit self, take note: Note) {
   @notes.push(note)
 }
 
-fn Score.add_heading(edit self) { @text.add("\n[part {@finished.size}]\n") }
+fn Score.add_heading(edit self) {
+  @follow(:new_line)
+  @heading_lines[@finished.size] = @source_line()
+  @text.add("[part {@finished.size}]\n")
+}
 
 fn Score.add_sign(edit self, sign: Str) {
   @text.add("{sign} ")
@@ -242,7 +255,12 @@ pub fn Score.sung(self, intro: Int) -> List<Sung> {
 pub fn Score.warnings(self) -> List<Text> {
   var warnings = List<Text>()
   for position, part in @finished {
-    if not @order.has(position) { continue }
+    if not @order.has(position) {
+      line = @heading_lines.get(position) else panic("with an order, every part has a heading")
+      warnings.push("line {line}: [part {position}] isn't in the order, so it isn't sung")
+      continue
+    }
+
     for note in part.notes {
       label = note.label else continue
       warnings.push("line {note.source_line}: \"{label}:\" isn't a setting, so it's sung")
