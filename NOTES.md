@@ -3,6 +3,8 @@
 ## Open questions
 - **Is the colon of `:|` a line's first colon?** It's taken not to be, so `now :|` brings no warning
   of a label. No "now:" reaches the screen.
+- **Is a line "sung" if `order:` leaves its part out?** It's taken not to be. The part gets its
+  warning, and a label in it gets none, since "so it's sung" would be false.
 
 ## Rules that must always hold
 1. The dot lands on every sung syllable exactly once, in order.
@@ -11,6 +13,7 @@
 4. A line never disappears while we're singing it, and no other line is drawn over it.
 5. We get time to read each line before we sing it, or else the librarian is told which line is late.
 6. After a long pause we're counted in, and a countdown never runs while we're singing.
+7. No part goes unsung without the librarian being told.
 
 ## Other rules
 - A line is due 2 seconds before its first syllable, unless `--lead` says otherwise.

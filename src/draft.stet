@@ -75,7 +75,8 @@ fn fit(token: Token, edit rhythm: List<Mark>) -> List<Token> {
 
 fn is_sung(mark: Mark) -> Bool { mark is :note(note) and note.lyric is not none }
 
-pub fn Draft.finish(self, heading_line: Int) -> Part {
+pub fn Draft.finish(self, take heading: Excerpt?) -> Part {
+  heading_line = heading?.source_line else 1
   if @rhythm is some(rhythm) and rhythm.any(is_sung) {
     missing = rhythm.count(is_sung).with_noun("more syllable", "more syllables")
     fail Problem { source_line: heading_line, message: "this part's rhythm needs {missing}" }
@@ -90,7 +91,7 @@ pub fn Draft.finish(self, heading_line: Int) -> Part {
     fail Problem { source_line, message: "this repeat has no :| to end it" }
   }
 
-  Part { marks: @marks, labels: @labels }
+  Part { heading, marks: @marks, labels: @labels }
 }
 
 fn Draft.add_token(edit self, token: Token, tempo: Fraction, source_line: Int) {

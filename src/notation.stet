@@ -8,7 +8,11 @@ import ./song { Excerpt, Part, Song }
 import ./tokens { Mistake }
 
 // A part's name, where it's written in a heading or in the order.
-type Name { text: Text, source_line: Int }
+type Name {
+  typed: Text,
+  text: Text,  // with single spaces
+  source_line: Int,
+}
 
 type Reader {
   source_line: Int = 0,
@@ -67,7 +71,7 @@ fn single_spaced(text: Str) -> Text { unicode.words(text).join(" ") }
 fn Reader.read_name(self, written: Str) -> Name {
   text = single_spaced(written)
   if text.is_empty() { fail Mistake { message: "a part's name is missing" } }
-  Name { text, source_line: @source_line }
+  Name { typed: written, text, source_line: @source_line }
 }
 
 fn Name.key(self) -> Text { unicode.name_key(@text) }
@@ -84,7 +88,8 @@ fn Reader.start_part(edit self, take heading: Name) {
 fn Reader.finish_part(edit self) {
   if @heading is none and @draft.is_empty() { return }
   if @heading is some(heading) { @positions[heading.key()] = @parts.size }
-  @parts.push(@draft.finish(@heading?.source_line else 1))
+  typed = @heading.map(name => Excerpt { text: name.typed, source_line: name.source_line })
+  @parts.push(@draft.finish(typed))
   @draft = Draft()
 }
 

@@ -18,6 +18,7 @@ pub data Excerpt { text: Text, source_line: Int }
 
 // A verse or a chorus. Each of its repeats is closed, and holds at least one note.
 pub data Part {
+  heading: Excerpt?,  // what's between its brackets
   marks: List<Mark>,
   labels: List<Excerpt>,  // those of its words that look like a setting's name
 }
