@@ -137,6 +137,22 @@ test "likely slips come once each, in the file's order, before late lines" with 
   })
 }
 
+// Expects one line, which leaves at this time. Each cue is a start in seconds, and a syllable.
+fn expect_one_line(typed: Str, shown: Str, leaves: Str, cues: [Str]) {
+  listed = cues.map(cue => "    0:{cue}\n").join("")
+  with_tool(() => {
+    expect run_command("--cues", input: "tempo: 60\n{typed}\n")
+      == CommandResult { stdout: "page 1\n  0:00.000 to 0:{leaves}  {shown}\n{listed}" }
+  })
+}
+
+test "lone marks join their words, and a lone ampersand is sung" with scenarios {
+  quoted = ["05.000  « Dors ! »", "07.000  dit-", "08.000  il."]
+  expect_one_line("« Dors(2) ! » dit--il.", "« Dors ! » dit-il.", leaves: "10.200", quoted)
+  asked = ["05.000  you", "06.000  &", "06.500  me ?"]
+  expect_one_line("you &(.5) me ?", "you & me ?", leaves: "08.700", asked)
+}
+
 test "a mistake in the song exits with 1, and a missing file with 2" with scenarios {
   with_tool(() => {
     expect run_command("", input: "tempo: 60\nla ,")
