@@ -300,7 +300,8 @@ fn expect_dot_on_every_beat(seen: Seen, sung: [Sung]) {
   expect seen.hops.map(hop => hop.lands) == sung.map(syllable => syllable.start)
   for at, hop in seen.hops {
     drawn = seen.syllables[at]
-    expect drawn.left < F64(hop.x) < drawn.right + 20.0
+    reach = if drawn.text == "&" { 30.0 } else { 20.0 }  // It's one letter, and 56 units wide.
+    expect drawn.left < F64(hop.x) < drawn.right + reach
     expect hop.y == seen.lines[drawn.line].y
 
     // The ball sits just clear of the tall letters, whose strokes reach 4 units above the line.

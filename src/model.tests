@@ -15,12 +15,16 @@ pub table Tempo | per_minute: Int {
   fast          | 240
 }
 
+// A syllable's length goes in place of its star, or else at its end.
 pub table Word | syllables: Str {
   short        | "la"
   comma        | "hush,"
   colon        | "said:"
   stop         | "ba-by."
   long         | "twin-kl-ing"
+  lone_colon   | "dit* :"
+  lone_marks   | "« « dor-mez* ?! — »"
+  ampersand    | "&"
   too_wide     | "WWWWWWWWWW-MMMMMMMMMM-WWWWWWWWWW"
 }
 
@@ -173,9 +177,14 @@ fn Score.add_sign(edit self, sign: Str) {
 }
 
 fn Score.write_syllable(edit self, syllable: Str, ends_word: Bool, length: Length) -> Note {
-  var note = @note(syllable, ends_word, length)
-  if @text.ends_with("\n") { note.label = syllable.strip_suffix(":") }
-  @text.add(syllable + length.written + if ends_word { " " } else { "-" })
+  (before, after) = syllable.cut('*')
+  typed = before + length.written + (after else "")
+  var note = @note(syllable.replace("*", ""), ends_word, length)
+  if @text.ends_with("\n") and typed.cut(':') is (word, some(_)) and not word.has('(') {
+    note.label = word.trim()
+  }
+
+  @text.add(typed + if ends_word { " " } else { "-" })
   note
 }
 

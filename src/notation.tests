@@ -98,3 +98,21 @@ test "a word that runs over a borrowed repeat sign is told of the sign" {
   expect complaint("tempo: 90\n[a]\n{tune}\n[b]\nrhythm: a\nba-by")
     == "line 6: the word that stops at \"ba\" has to end before the repeat sign in its rhythm"
 }
+
+test "a lone mark is refused if anything parts it from its word" {
+  between = each("\n", "_", "_(2)", "|", "|:", ":|", ":|x3")
+  (mark, words) = each(("?", "la {between} ?"), ("«", "la « {between} la"))
+  line = if between == "\n" and mark == "?" { 3 } else { 2 }
+  expect complaint("tempo: 90\n|: {words}")
+    == "line {line}: \"{mark}\" has a syllable with no letters"
+}
+
+expect complaint("tempo: 90\nla « » la") == "line 2: \"«\" has a syllable with no letters"
+
+test "a lone mark is refused inside an unfinished word" {
+  rhythm = each("", "[a]\nla la\n[b]\nrhythm: a\n")
+  begun = "tempo: 90\n{rhythm}{each("ba-", "ba--")} {each("", "_", "|", "\n", "\ntempo: 60\n")}"
+  mark = each("?", "«")
+  expect complaint("{begun} {mark} by")
+    == "line {begun.count("\n") + 1}: \"{mark}\" has a syllable with no letters"
+}

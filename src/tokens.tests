@@ -96,3 +96,27 @@ test "any two of the font's marks can open a syllable" {
   opening = "{each(marks)}{each(marks)}"
   expect summary("{opening}hush(2)") == "{opening}hush=2/1 word"
 }
+
+const closing_marks = ".,;:!?…—–»"
+
+test "any run of closing marks joins the word before it, and no other mark does" {
+  first = each(samples.punctuation.filter(mark => mark != '&'))
+  run = each("{first}", "{first}{each(samples.punctuation)}")
+  expect complaint("ba-by(2) \u{202f}{run} {run} | la")
+    == if run.chars.all(mark => closing_marks.chars.has(mark)) {
+      "ba mid_word; by {run} {run}=2/1 word; la word"
+    } else {
+      "\"{run}\" has a syllable with no letters"
+    }
+}
+
+expect summary("la « « ba(2)-by") == "la word; « « ba=2/1 mid_word; by word"
+expect summary("ba- by ? « ba-") == "ba mid_word; by ? word; « ba mid_word"
+expect summary("« &(1/2) , &") == "« & ,=1/2 word; & word"
+expect summary("&c(2) &(hush)") == "&c=2/1 word; &(hush) word"
+expect complaint("&(0)") == "the length in \"&(0)\" should look like (2), (1.5) or (1/3)"
+
+test "an ampersand is only a syllable if it stands alone" {
+  word = each("&&", "&,", "&(2),", "(&)", "&-", "rock-&-roll")
+  expect complaint(word) == "\"{word}\" has a syllable with no letters"
+}

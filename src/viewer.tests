@@ -98,7 +98,8 @@ fn Seen.add_line(edit self, line: Element, font: Font) {
     starts = letters(syllable).map(letter => F64(x) + scale * F64(letter.number("x")))
     (left, right) = (starts[0], starts[starts.size - 1])
     text = spelled(syllable, font)
-    last_letter = glyphs.shape(Char(text[text.size - 1])) else panic("the font lacks a letter")
+    last_letter =
+      glyphs.shape(text.char_list()[starts.size - 1]) else panic("the font lacks a letter")
     colors = animations(syllable, "stroke")
     @syllables.push(Syllable {
       text,
@@ -159,7 +160,8 @@ fn spelled(element: Element, font: Font) -> Text {
   for letter in letters(element) {
     link = letter.text("href")
     expect font.has(link)
-    text.push_char(Char(u8(link.trim_prefix("#g").to_int() else panic("a bad letter"))))
+    code = link.trim_prefix("#g").to_int() else panic("a bad link")
+    text.push_char(Char.of(u32(code)) else panic("a bad letter"))
   }
 
   text
