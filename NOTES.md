@@ -14,6 +14,8 @@
 5. We get time to read each line before we sing it, or else the librarian is told which line is late.
 6. After a long pause we're counted in, and a countdown never runs while we're singing.
 7. No part goes unsung without the librarian being told.
+8. A mark that joins a word never adds a landing, moves a beat, or is parted from that word by a
+   line break.
 
 ## Other rules
 - A line is due 2 seconds before its first syllable, unless `--lead` says otherwise.
@@ -42,8 +44,10 @@
 - Only `title`, `tempo`, `order` and `rhythm` are settings. Any other line with a colon is sung.
 - A likely slip is warned of once per typed line, in the file's order, before any late lines. It
   changes neither the output nor the exit code. A song that's refused gets no warnings.
-- These are refused: a syllable with no letter, a character with no stroke letter, and a note
-  shorter than a millisecond.
+- These are refused: a syllable with no letter (other than a lone `&`), a character with no stroke
+  letter, and a note shorter than a millisecond. In `&,` and `rock-&-roll` the `&` isn't lone.
+- A lone mark is part of its word's nearest syllable, and ends a phrase as it would unspaced. It's
+  refused inside an unfinished word, even one that began on an earlier line.
 - Digits can only start a syllable, as in "4th". Between its letters a syllable can have an
   apostrophe or an ampersand, but no other punctuation, so "hush—now" needs a space or a hyphen.
 - `-o` never overwrites the song, whether it's named or comes by `<`. It can't tell what feeds a

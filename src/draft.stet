@@ -135,6 +135,11 @@ fn Draft.end_typed_line(edit self) {
   }
 }
 
+pub fn Draft.is_mid_word(self) -> Bool {
+  at = @last_syllable else return false
+  @marks[at] is :note(note) and note.lyric?.ending == :mid_word
+}
+
 fn Draft.check_word_is_finished(self) {
   at = @last_syllable else return
   if @marks[at] is :note(note) and note.lyric is some(lyric) and lyric.ending == :mid_word {

@@ -29,6 +29,12 @@ pub fn Lettering.new(text: Str) -> Lettering {
   lettering
 }
 
+pub fn Lettering.append(edit self, more: Lettering) {
+  @text.add(more.text)
+  for glyph in more.glyphs { @glyphs.push(Glyph { ..glyph, x: @width + glyph.x }) }
+  @width += more.width
+}
+
 fn Lettering.add_letter(edit self, letter: Char, marks: [Char]) {
   shape = glyphs.shape(letter) else fail MissingLetter { character: letter }
   left = @width + side_margin

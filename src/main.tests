@@ -155,8 +155,8 @@ test "lone marks join their words, and a lone ampersand is sung" with scenarios 
 
 test "a mistake in the song exits with 1, and a missing file with 2" with scenarios {
   with_tool(() => {
-    expect run_command("", input: "tempo: 60\nla ,")
-      == refusal(1, "line 2: \",\" has a syllable with no letters")
+    expect run_command("--cues", input: "tempo: 60\nla _ ?\n")
+      == refusal(1, "line 2: \"?\" has a syllable with no letters")
     expect run_command("x") == refusal(2, "\"x\": no such file or folder")
   })
 }

@@ -116,7 +116,7 @@ fn read_tempo(text: Str) -> Fraction {
 fn Reader.read_words(edit self, line: Str) {
   if line.is_empty() { return }
   tempo = @tempo else fail Mistake { message: "put a line such as \"tempo: 90\" before the words" }
-  @draft.add_line(tokens.read_line(line), tempo, @source_line)
+  @draft.add_line(tokens.read_line(line, @draft.is_mid_word()), tempo, @source_line)
   if find_label(line) is some(text) {
     @draft.add_label(Excerpt { text, source_line: @source_line })
   }

@@ -26,9 +26,10 @@ pub fn strength(last: Syllable, next: Syllable) -> Strength {
   min(rest + held_note + typed_line + punctuation(last.lettering.text), 100)
 }
 
-// The clearest of the marks after the last letter.
+// The clearest of the marks after the last letter, with or without spaces between them.
 fn punctuation(text: Str) -> Strength {
-  (_, marks) = unicode.split_suffix_where(text, c => unicode.is_punctuation_or_symbol(c))
+  (_, marks) =
+    unicode.split_suffix_where(text, c => c == ' ' or unicode.is_punctuation_or_symbol(c))
   marks.chars.map(mark_strength).max() else 0
 }
 

@@ -13,9 +13,12 @@ pub type Token =
 // A mistake whose line number the caller knows.
 pub data Mistake { message: Text }
 
-pub fn read_line(line: Str) -> List<Token> {
-  var tokens = List<Token>()
-  for word in unicode.words(line) {
+// A lone mark becomes part of a syllable's lettering, so nothing later can time it or break before
+// it. One that has no word to join is refused, as a syllable with no letters.
+pub fn read_line(line: Str, starts_mid_word: Bool = false) -> List<Token> {
+  words = unicode.words(line)
+  var tokens = List<Token>(), opening = "", is_mid_word = starts_mid_word
+  for at, word in words {
     if word == "|" {
       continue  // Bar lines only help the typist to count.
     } else if word == "|:" {
@@ -26,12 +29,34 @@ pub fn read_line(line: Str) -> List<Token> {
       fail Mistake { message: "the bar line or repeat sign in \"{word}\" needs spaces around it" }
     } else if word.starts_with("_") {
       tokens.push(read_rest(word))
+    } else if not is_mid_word and joins_next(word, words.get(at + 1)) {
+      opening.add("{word} ")
+    } else if not is_mid_word and joins_previous(word, words.get(at - 1)) {
+      some(:syllable(lyric, _)) = edit tokens.last() else panic("the mark comes just after a word")
+      lyric.lettering.append(letter(" {word}"))
     } else {
-      tokens.append(read_syllables(word))
+      tokens.append(read_syllables(word, opening))
+      opening = ""
+      is_mid_word = word.ends_with("-")
     }
   }
 
   tokens
+}
+
+fn joins_next(word: Str, next: Str?) -> Bool {
+  word == "«" and next is some(other) and not is_sign(other) and not is_closing(other)
+}
+
+fn joins_previous(word: Str, previous: Str?) -> Bool {
+  is_closing(word) and previous is some(other) and not is_sign(other)
+}
+
+// A rest, a bar line or a repeat sign.
+fn is_sign(word: Str) -> Bool { word.starts_with("_") or word.has('|') }
+
+fn is_closing(word: Str) -> Bool {
+  word.chars.all(c => c is '.' | ',' | ';' | ':' | '!' | '?' | '…' | '—' | '–' | '»')
 }
 
 fn read_repeat_end(word: Str) -> Token {
@@ -50,7 +75,8 @@ fn read_rest(word: Str) -> Token {
 }
 
 // One hyphen parts two syllables and isn't drawn. Two hyphens part them and are drawn as one.
-fn read_syllables(word: Str) -> List<Token> {
+// `opening` is drawn before the first.
+fn read_syllables(word: Str, opening: Str) -> List<Token> {
   var tokens = List<Token>(), remaining = word
   while not remaining.is_empty() {
     (written, after) = remaining.cut('-')
@@ -59,8 +85,12 @@ fn read_syllables(word: Str) -> List<Token> {
     remaining = remaining.trim_prefix("-")
 
     (text, beats) = split_length(written)
-    lettering = letter(if shows_hyphen { "{text}-" } else { text })
-    if find_slip(text) is some(slip) { fail Mistake { message: "\"{word}\" {slip}" } }
+    prefix = if tokens.is_empty() { opening } else { "" }
+    lettering = letter("{prefix}{text}{if shows_hyphen { "-" } else { "" }}")
+    is_lone_ampersand = text == "&" and written == word
+    if not is_lone_ampersand and find_slip(text) is some(slip) {
+      fail Mistake { message: "\"{word}\" {slip}" }
+    }
 
     ending: song.Ending = if after is none { :word } else { :mid_word }
     tokens.push(:syllable(Lyric { lettering, ending }, beats))
@@ -92,9 +122,14 @@ fn is_ordinal(text: Str) -> Bool {
 }
 
 // Takes the length out of a note, so "star(2)," gives "star," and 2. A bracket before a syllable's
-// first letter is part of the words.
+// first letter is part of the words. If there's no letter, an ampersand stands for one.
 fn split_length(written: Str) -> (Text, Fraction?) {
-  (opening, note) = unicode.split_prefix_where(written, c => c != '_' and not unicode.is_letter(c))
+  (opening, note) = if written.starts_with("&") and not has_letter(written) {
+    ("", written)
+  } else {
+    unicode.split_prefix_where(written, c => c != '_' and not unicode.is_letter(c))
+  }
+
   (before, some(bracketed)) = note.cut('(') else return (written, none)
   (inside, after) = bracketed.cut(')')
   (some(beats), some(punctuation)) = (fraction.parse(inside), after) else fail Mistake {

@@ -28,8 +28,8 @@ expect summary("(hush(2)) (now)") == "(hush)=2/1 word; (now) word"
 expect summary("1st(2), “4th”") == "1st,=2/1 word; “4th” word"
 
 test "a slip that would change the timing is refused" {
-  word = each(",", "(2)", "-gain", "a---b")
-  expect complaint("la {word}") == "\"{word}\" has a syllable with no letters"
+  (before, word) = each(("la _", ","), ("la", "(2)"), ("la", "-gain"), ("la", "a---b"))
+  expect complaint("{before} {word}") == "\"{word}\" has a syllable with no letters"
 }
 
 test "a bad length is refused" {
