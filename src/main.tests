@@ -153,6 +153,13 @@ test "lone marks join their words, and a lone ampersand is sung" with scenarios 
   expect_one_line("you &(.5) me ?", "you & me ?", leaves: "08.700", asked)
 }
 
+test "a lone number is refused, with advice to spell it out" with scenarios {
+  with_tool(() => {
+    expect run_command("--cues", input: "tempo: 60\n1, 2, buck-le my shoe\n")
+      == refusal(1, "line 2: \"1,\" has a syllable with no letters. To sing a number, spell it out")
+  })
+}
+
 test "a mistake in the song exits with 1, and a missing file with 2" with scenarios {
   with_tool(() => {
     expect run_command("--cues", input: "tempo: 60\nla _ ?\n")
