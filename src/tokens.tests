@@ -120,3 +120,10 @@ test "an ampersand is only a syllable if it stands alone" {
   word = each("&&", "&,", "&(2),", "(&)", "&-", "rock-&-roll")
   expect complaint(word) == "\"{word}\" has a syllable with no letters"
 }
+
+test "any number that's typed as a word gets the advice to spell it out" {
+  number = "{each("", "(", "“")}{each("1", "10", "1,000")}"
+  word = "{number}{each("", "(2)")}{each("", ",", "!”", "--horse")}"
+  expect complaint(word)
+    == "\"{word}\" has a syllable with no letters. To sing a number, spell it out"
+}
