@@ -48,6 +48,8 @@
   letter, and a note shorter than a millisecond. In `&,` and `rock-&-roll` the `&` isn't lone.
 - A lone mark is part of its word's nearest syllable, and ends a phrase as it would unspaced. It's
   refused inside an unfinished word, even one that began on an earlier line.
+- A lone number is refused, since it may be a stray length. The message says to spell it out, unless
+  it's in brackets, as a length is.
 - Digits can only start a syllable, as in "4th". Between its letters a syllable can have an
   apostrophe or an ampersand, but no other punctuation, so "hush—now" needs a space or a hyphen.
 - `-o` never overwrites the song, whether it's named or comes by `<`. It can't tell what feeds a

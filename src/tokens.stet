@@ -101,7 +101,11 @@ fn read_syllables(word: Str, opening: Str) -> List<Token> {
 
 // Says why this can't be one syllable. If it were sung, all that follows would be out of time.
 fn find_slip(syllable: Str) -> Text? {
-  if not has_letter(syllable) { return "has a syllable with no letters" }
+  if not has_letter(syllable) {
+    advice = if has_number(syllable) { ". To sing a number, spell it out" } else { "" }
+    return "has a syllable with no letters{advice}"
+  }
+
   bare = unicode.trim_where(syllable, c => unicode.is_punctuation_or_symbol(c))
   if bare.chars.any(c => c.is_digit()) and not is_ordinal(bare) {
     return "has a stray number. A length looks like la(2), and a repeat like :|x3"
@@ -109,6 +113,12 @@ fn find_slip(syllable: Str) -> Text? {
 
   if bare.chars.any(parts_words) { return "needs a space or a hyphen after its punctuation" }
   none
+}
+
+// A number in brackets at the end doesn't count, since that's meant as a length.
+fn has_number(text: Str) -> Bool {
+  before_length = if text.has(')') { text.cut_last('(').0 } else { text }
+  before_length.chars.any(c => c.is_digit())
 }
 
 fn parts_words(c: Char) -> Bool {
