@@ -1,3 +1,5 @@
+import ./ink { Ink, Point }
+
 test "the font covers English and its neighbors" {
   text = each(
     "The quick brown fox jumps over the lazy dog, 0123456789 times!",
@@ -27,3 +29,30 @@ test "a word is as wide as its syllables" {
 }
 
 expect Lettering("a月") fails MissingLetter { character: '月' }
+
+// Where the pen goes for a letter, and for each of its marks.
+type Drawn { letter: List<Point>, marks: List<List<Point>> }
+
+fn Drawn.new(text: Str) -> Drawn {
+  var strokes = Lettering(text).glyphs.map(traced)
+  letter = strokes.pop() else panic("a letter is drawn after its marks")
+  Drawn { letter, marks: strokes }
+}
+
+fn traced(glyph: Glyph) -> List<Point> {
+  points = Ink(path(glyph.character)).points
+  points.map(point => Point { x: point.x + F64(glyph.x), y: point.y + F64(glyph.y) })
+}
+
+test "a hook hangs from the i's stem, and from the A's right foot" {
+  drawn = Drawn(each("į", "Ą", "i\u{328}\u{301}", "ı\u{328}", "A\u{301}\u{328}"))
+  foot = drawn.letter.max_by(point => (point.y, point.x))
+  expect drawn.marks[0][0] == foot
+}
+
+test "the mark of a small g is a turned comma above it" {
+  drawn = Drawn(each("ģ", "g\u{327}", "g\u{326}"))
+  [comma] = drawn.marks else panic("there's one mark")
+  expect comma.all(above => drawn.letter.all(below => above.y + 8.0 < below.y))
+  expect Drawn("Ģ").marks[0].all(point => point.y > 70.0)
+}
