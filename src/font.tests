@@ -1,3 +1,4 @@
+import unicode
 import ./ink { Ink, Point }
 
 test "the font covers English and its neighbors" {
@@ -55,4 +56,24 @@ test "the mark of a small g is a turned comma above it" {
   [comma] = drawn.marks else panic("there's one mark")
   expect comma.all(above => drawn.letter.all(below => above.y + 8.0 < below.y))
   expect Drawn("Ģ").marks[0].all(point => point.y > 70.0)
+}
+
+// The pen is 8 units wide.
+fn touches(point: Point, strokes: [Point]) -> Bool {
+  strokes.any(other => (other.x - point.x).hypot(other.y - point.y) < 8.0)
+}
+
+// Each letter that Unicode has with a mark, as the plain letter and then its marks.
+const marked_letters: List<Text> = List
+  .filled_by(0x1f00, code => unicode.nfd("{Char.of(u32(code)) else ' '}"))
+  .filter(parts => parts.char_count() > 1)
+
+test "on any letter that the font can draw, a hook is attached, and a mark below hangs free" {
+  letter = each(marked_letters)
+  drawn = Drawn(letter) catch _ { return }
+  for at, mark in letter.char_list()[1..] {
+    strokes = drawn.marks[at]
+    if mark == '\u{328}' { expect touches(strokes[0], drawn.letter) }
+    expect not strokes.any(point => point.y > 80.0 and touches(point, drawn.letter))
+  }
 }
