@@ -41,10 +41,11 @@ fn Lettering.add_letter(edit self, letter: Char, marks: [Char]) {
   is_tall = unicode.is_upper(letter) or letter is 'b' | 'd' | 'f' | 'h' | 'k' | 'l' | 't'
 
   var base = letter, lift = if is_tall { accent_height } else { 0 }
-  for mark in marks {
+  for typed in marks {
+    (mark, shift) = glyphs.fit_accent(letter, typed)
     accent = glyphs.accent(mark) else fail MissingLetter { character: mark }
     y = if accent.is_above { -lift } else { 0 }
-    @glyphs.push(Glyph { character: mark, x: left + shape.width / 2, y })
+    @glyphs.push(Glyph { character: mark, x: left + shape.width / 2 + shift, y })
     if accent.is_above {
       lift += accent_height
       if letter == 'i' { base = 'ı' }

@@ -118,6 +118,14 @@ pub fn accent(mark: Char) -> Accent? {
   Accent { is_above, path }
 }
 
+// The accent to draw for a mark on this letter, and how far right of its usual place.
+pub table fit_accent(letter: Char, mark: Char) -> (Char, Int) {
+  'i' or 'ı' | '\u{328}'              => (mark, -15)     // from the stem
+  'A'        | '\u{328}'              => (mark, 13)      // from the right foot
+  'g'        | '\u{326}' or '\u{327}' => ('\u{312}', 0)  // above, clear of the tail
+  _          | _                      => (mark, 0)
+}
+
 table accent_strokes(mark: Char) -> (Bool, Str)? {
   '\u{300}' => (true, "M-7 0L4 10")                           // grave
   '\u{301}' => (true, "M7 0L-4 10")                           // acute
@@ -130,6 +138,7 @@ table accent_strokes(mark: Char) -> (Bool, Str)? {
   '\u{30a}' => (true, "M-8 4a8 8 0 0 1 16 0a8 8 0 0 1-16 0")  // ring
   '\u{30b}' => (true, "M-2 0L-9 10M13 0L6 10")                // double acute
   '\u{30c}' => (true, "M-11 0L0 10L11 0")                     // caron
+  '\u{312}' => (true, "M3-3Q-3 4-1 11")                       // turned comma
   '\u{326}' => (false, "M1 83L-2 92")                         // comma below
   '\u{327}' => (false, "M2 71L0 79C13 81 8 94-5 90")          // cedilla
   '\u{328}' => (false, "M15 70C0 80 5 94 18 88")              // ogonek
