@@ -153,6 +153,12 @@ test "lone marks join their words, and a lone ampersand is sung" with scenarios 
   expect_one_line("you &(.5) me ?", "you & me ?", leaves: "08.700", asked)
 }
 
+test "an Icelandic lullaby can be sung, like an English one" with scenarios {
+  expect_one_line("Sof-ðu", "Sofðu", leaves: "08.200", ["05.000  Sof", "06.000  ðu"])
+  hushed = ["05.000  Hush,", "06.000  lit", "07.000  tle", "08.000  ba", "09.000  by"]
+  expect_one_line("Hush, lit-tle ba-by", "Hush, little baby", leaves: "11.200", hushed)
+}
+
 test "a lone number is refused, with advice to spell it out" with scenarios {
   with_tool(() => {
     expect run_command("--cues", input: "tempo: 60\n1, 2, buck-le my shoe\n")
