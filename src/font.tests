@@ -15,6 +15,22 @@ test "the font covers English and its neighbors" {
   }
 }
 
+test "the font has every letter of these alphabets, small and capital" {
+  small = each(
+    "áðéíóúýþæöøåä",    // Nordic
+    "čćđšžë",           // Croatian, Slovene and Albanian
+    "ąćęłńóśźż",        // Polish
+    "ďěňřťůĺľŕô",       // Czech and Slovak
+    "āēģīķļņūėįųõ",     // Baltic
+    "àâãçèêìîïñòœùûÿ",  // Romance
+    "ăşșțğıőűüßŵŷ",     // Romanian, Turkish, Hungarian, German and Welsh
+  )
+  for letter in unicode.graphemes(small + unicode.upper(small)) {
+    width = F64(Lettering(letter).width)
+    expect Drawn(letter).letter.all(point => 4.0 < point.x < width - 4.0)
+  }
+}
+
 test "an accent takes no room, however it was typed" {
   expect Lettering("é").width == Lettering("e").width
   expect Lettering("é").glyphs == Lettering("e\u{301}").glyphs
