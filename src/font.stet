@@ -38,7 +38,8 @@ pub fn Lettering.append(edit self, more: Lettering) {
 fn Lettering.add_letter(edit self, letter: Char, marks: [Char]) {
   shape = glyphs.shape(letter) else fail MissingLetter { character: letter }
   left = @width + side_margin
-  is_tall = unicode.is_upper(letter) or letter is 'b' | 'd' | 'f' | 'h' | 'k' | 'l' | 't'
+  is_tall =
+    unicode.is_upper(letter) or letter is 'b' | 'd' | 'f' | 'h' | 'k' | 'l' | 't' | 'ð' | 'þ' | 'đ'
 
   var base = letter, lift = if is_tall { accent_height } else { 0 }
   for typed in marks {

@@ -9,6 +9,8 @@ pub fn shape(character: Char) -> Shape? {
   Shape { width, path }
 }
 
+const barred_d = "M9 0V70H27C74 70 74 0 27 0ZM-1 35H29"
+
 table strokes(character: Char) -> (u8, Str)? {
   ' '  => (16, "")
   'a'  => (42, "M42 24V70M42 47a21 23 0 0 0-42 0a21 23 0 0 0 42 0")
@@ -83,6 +85,12 @@ table strokes(character: Char) -> (u8, Str)? {
   'Ø'  => (66, "M0 35a33 35 0 0 1 66 0a33 35 0 0 1-66 0M62-2L4 72")
   'ł'  => (22, "M10 0V58Q10 70 21 70M0 41L22 27")
   'Ł'  => (45, "M8 0V70H46M-1 44L26 26")
+  'ð'  => (44, "M0 48a22 22 0 0 1 44 0a22 22 0 0 1-44 0M44 48Q44 14 12 0M17 17L41 2")
+  'þ'  => (42, "M0 0V92M0 47a21 23 0 0 1 42 0a21 23 0 0 1-42 0")
+  'Þ'  => (42, "M0 0V70M0 15H20C50 15 50 54 20 54H0")
+  'đ'  => (50, "M42 0V70M42 47a21 23 0 0 0-42 0a21 23 0 0 0 42 0M27 11H51")
+  'Ð'  => (62, barred_d)  // the capital of ð
+  'Đ'  => (62, barred_d)  // the capital of đ
   '.'  => (2, "M1 68V70")
   ','  => (4, "M3 67Q5 75-1 82")
   ':'  => (2, "M1 30V32M1 68V70")
