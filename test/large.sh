@@ -11,8 +11,12 @@ printf 'tempo: 90\n|: Hush, lit-tle ba-by, do not say a word. :|x10000\n' > repe
 { echo 'tempo: 90'; yes la- | head -n 99999; echo la; } > one-word.song
 { echo 'tempo: 240'; seq 100000 | awk '{ print "[" $0 "]"; print "la" }'; } > parts.song
 printf 'tempo: 240\n|: la! :|x100000\n' > quick.song
+{ echo 'tempo: 60'; seq 200000 | awk '
+  { print "[" $0 "]"; print "la : »" }
+  $0 % 2 { print "order: " $0 }'
+} > slips.song
 
-for song in repeats one-word parts quick; do
+for song in repeats one-word parts quick slips; do
   "$PROGRAM" $song.song -o $song.svg 2> $song.warnings
   expect_count $song.svg 'class="syllable"' 100000
   "$PROGRAM" $song.song --cues -o $song.cues 2> /dev/null
@@ -23,6 +27,8 @@ expect_count repeats.warnings warning 0
 expect_count quick.warnings warning 0
 expect_count one-word.cues ' to ' 1
 expect_count parts.warnings warning 99996  # Only the first page is in time.
+expect_count slips.warnings "isn't a setting" 100000
+expect_count slips.warnings "isn't in the order" 100000
 
 # The last of the repeats is still on its beat, which is 5 s and 99,999 beats of 2/3 s in. The dot
 # slides and bounces to it.
