@@ -1,10 +1,10 @@
 # Notes
 
 ## Open questions
-- **Is the colon of `:|` a line's first colon?** It's taken not to be, so `now :|` brings no warning
-  of a label. No "now:" reaches the screen.
-- **Is a line "sung" if `order:` leaves its part out?** It's taken not to be. The part gets its
-  warning, and a label in it gets none, since "so it's sung" would be false.
+- **Does the play sign show during a pause?** The ticket only asks for it at the start and after the
+  end. It's taken to show whenever the song is stopped, so that a pause doesn't look like a fault.
+- **What does a `tune:` above the first heading belong to?** It's taken to belong to the words above
+  that heading, and not to the whole song. With none there, it's refused as "for 0 syllables".
 
 ## Rules that must always hold
 1. The dot lands on every sung syllable exactly once, in order.
@@ -16,6 +16,10 @@
 7. No part goes unsung without the librarian being told.
 8. A mark that joins a word never adds a landing, moves a beat, or is parted from that word by a
    line break.
+9. Each syllable's pitches start as the dot lands, and end when the syllable does, through every
+   repeat, verse and tempo change.
+10. A tune never adds or moves a landing, line, page or countdown.
+11. A song without `tune:` gives the same output as it did before there were tunes.
 
 ## Other rules
 - A line is due 2 seconds before its first syllable, unless `--lead` says otherwise.
@@ -23,7 +27,8 @@
 - A long pause is four seconds or more with nothing sung.
 - When the song goes back, each note keeps the tempo that's written above it, as on sheet music. So
   a chorus that slows at its end starts at full speed each time.
-- A run stops at 100,000 notes, unless `--max-notes` lifts that. Reading has no size limit.
+- A run stops at 100,000 notes, unless `--max-notes` lifts that. Each pitch of a slur is a note, for
+  that limit and for the millisecond minimum. Reading has no size limit.
 - The first note comes 5 seconds in, or after the lead if that's longer, and gets a countdown too.
 - A countdown is three beats of the coming tempo. Beats shorter than 0.4 s are counted in groups,
   and those longer than 1.33 s in equal shares.
@@ -41,7 +46,10 @@
 - Names and settings ignore case. A second `order:` adds to the first, and a second `title:`
   replaces it.
 - A heading has a line to itself. Any of Unicode's line breaks ends a typed line.
-- Only `title`, `tempo`, `order` and `rhythm` are settings. Any other line with a colon is sung.
+- Only `title`, `tempo`, `order`, `rhythm` and `tune` are settings. Any other line with a colon is
+  sung.
+- The colon of `:|` isn't a line's first colon, so `now :|` brings no warning of a label.
+- A part that `order:` leaves out gets that warning alone, and none for a label or a missing tune.
 - A likely slip is warned of once per typed line, in the file's order, before any late lines. It
   changes neither the output nor the exit code. A song that's refused gets no warnings.
 - These are refused: a syllable with no letter (other than a lone `&`), a character with no stroke
@@ -54,3 +62,13 @@
   apostrophe or an ampersand, but no other punctuation, so "hush—now" needs a space or a hyphen.
 - `-o` never overwrites the song, whether it's named or comes by `<`. It can't tell what feeds a
   pipe. A run that fails leaves the old output alone.
+- In a tune, a flat is a small `b`, a slur has no spaces in it, and a bar line has spaces around it.
+  A repeat sign or a rest there is refused as a bad pitch. `Cb4` sounds as B3, and `B#4` as C5.
+- A tune is checked even if its part isn't sung. An empty `tune:` counts as a tune of no pitches, so
+  it doesn't silence a borrowed one.
+- A pitch that's shorter than a millisecond is refused at its syllable's line.
+- Every pitch fades in and out within its own time, even in a slur. So one that's shorter than
+  0.06 seconds is quieter than the rest, since it would click otherwise.
+- The 30 minutes that a sound may last include the wait for the first note and the closing second.
+- With `--sound`, the picture follows the sound, so a media key pauses both. Where scripts don't
+  run, as in an `<img>`, it plays at once and in silence, with no play sign.
