@@ -1,9 +1,13 @@
 // A song as it's written down.
 import ./font { Lettering }
 import ./fraction { Fraction }
+import ./pitch { Pitch }
 
 // What comes after a syllable.
 pub type Ending = mid_word | word | typed_line | part
+
+// A syllable's pitches share its length, in proportion to their weights.
+pub data Share { pitch: Pitch, weight: Fraction }
 
 pub data Lyric { lettering: Lettering, ending: Ending }
 

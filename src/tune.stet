@@ -1,0 +1,54 @@
+// Reads what follows "tune:" on a typed line.
+import unicode
+import ./fraction { Fraction }
+import ./pitch
+import ./song { Share }
+import ./tokens { Mistake }
+
+// Gives the pitches of each syllable in turn. The text may end in a comment.
+pub fn read_line(text: Str) -> List<List<Share>> {
+  unicode.words(without_comment(text)).filter(word => word != "|").map(read_slur)
+}
+
+fn without_comment(text: Str) -> Str {
+  for (at, c) in unicode.char_indices(text) {
+    if c == '#' and not ends_with_pitch_letter(text[..at]) { return text[..at] }
+  }
+
+  text
+}
+
+// Only a pitch's first character is its letter, so the last b of "bb" isn't one.
+fn ends_with_pitch_letter(text: Str) -> Bool {
+  (_, last) = unicode.split_suffix_where(text, c => c != '~' and not c.is_space())
+  pitch.parse_letter(last) is not none
+}
+
+// Reads a slur, or a pitch on its own.
+fn read_slur(word: Str) -> List<Share> {
+  pieces = word.split('~').list()
+  if pieces.has("") {
+    fail Mistake { message: "\"{word}\" needs a pitch on each side of its ~" }
+  }
+
+  shares = pieces.map(read_share)
+  if shares.size == 1 and word.has('(') {
+    fail Mistake { message: "\"{word}\" has a number, which only the pitches of a slur can have" }
+  }
+
+  shares
+}
+
+fn read_share(written: Str) -> Share {
+  (name, bracketed) = written.cut('(')
+  parsed = pitch.parse(name) else fail Mistake {
+    message: "\"{written}\" isn't a pitch, which looks like G, F# or Bb3, in an octave from 2 to 6",
+  }
+
+  number = bracketed else return Share { pitch: parsed, weight: Fraction { top: 1 } }
+  if number.strip_suffix(")") is some(inside) and fraction.parse(inside) is some(weight) {
+    return Share { pitch: parsed, weight }
+  }
+
+  fail Mistake { message: "the number in \"{written}\" should look like (2), (1.5) or (1/3)" }
+}
