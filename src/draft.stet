@@ -1,7 +1,7 @@
 // Builds a verse or a chorus from its tokens, and checks that its words and repeats are complete.
 import ./fraction { Fraction }
 import ./problem { Problem }
-import ./song { Excerpt, Lyric, Mark, Note, Part }
+import ./song { Excerpt, Lyric, Mark, Note, Part, Share }
 import ./tokens { Mistake, Token }
 
 pub type Draft {
@@ -10,16 +10,18 @@ pub type Draft {
   open_repeats: List<Int> = [],  // the source line of each |: that's waiting for its :|
   last_syllable: Size? = none,   // a position in marks
   rhythm: List<Mark>? = none,    // what's left of a borrowed rhythm, with the next mark last
+  tune: List<List<Share>> = [],  // the pitches of each syllable, from the part's own "tune:" lines
+  tune_line: Int? = none,        // the first of those lines
 }
 
 const one_beat = Fraction { top: 1 }
 
 pub fn Draft.new() -> Draft { Draft {} }
 
-pub fn Draft.is_empty(self) -> Bool { @marks.is_empty() and @rhythm is none }
+pub fn Draft.is_empty(self) -> Bool { @marks.is_empty() and @rhythm is none and @tune.is_empty() }
 
 pub fn Draft.borrow_rhythm(edit self, part: Part) {
-  if not @is_empty() {
+  if not @marks.is_empty() or @rhythm is not none {
     fail Mistake { message: "\"rhythm:\" goes once, between a heading and its words" }
   }
 
@@ -27,6 +29,11 @@ pub fn Draft.borrow_rhythm(edit self, part: Part) {
 }
 
 pub fn Draft.add_label(edit self, take label: Excerpt) { @labels.push(label) }
+
+pub fn Draft.add_tune(edit self, take more: List<List<Share>>, source_line: Int) {
+  if @tune_line is none { @tune_line = source_line }
+  @tune.append(more)
+}
 
 pub fn Draft.add_line(edit self, line: [Token], tempo: Fraction, source_line: Int) {
   for token in line {
@@ -42,7 +49,8 @@ pub fn Draft.add_line(edit self, line: [Token], tempo: Fraction, source_line: In
   @end_typed_line()
 }
 
-// Gives a syllable the length of the rhythm's next sung note, and the rests and signs around that.
+// Gives a syllable the length and the pitches of the rhythm's next sung note, and the rests and
+// signs around that.
 fn fit(token: Token, edit rhythm: List<Mark>) -> List<Token> {
   :syllable(lyric, own_beats) = token else fail Mistake {
     message: "this part's rests and repeats come with its rhythm, so leave them out",
@@ -51,8 +59,10 @@ fn fit(token: Token, edit rhythm: List<Mark>) -> List<Token> {
   var timed = List<Token>(), is_placed = false
   while rhythm.last() is some(mark) and not (is_placed and is_sung(mark)) {
     timed.push(match mark {
-      :note(note) if note.lyric is none => :rest(note.beats)
-      :note(note) => :syllable(lyric, own_beats else note.beats)
+      :note(note) if note.lyric is some(lent) => {
+        :syllable(Lyric { ..lyric, pitches: lent.pitches }, own_beats else note.beats)
+      }
+      :note(note) => :rest(note.beats)
       :repeat_start => :repeat_start
       :repeat_end(times) => :repeat_end(times)
     })
@@ -82,7 +92,7 @@ pub fn Draft.finish(self, take heading: Excerpt?) -> Part {
     fail Problem { source_line: heading_line, message: "this part's rhythm needs {missing}" }
   }
 
-  if @marks.is_empty() {
+  if @marks.is_empty() and @tune.is_empty() {
     fail Problem { source_line: heading_line, message: "this part is empty" }
   }
 
@@ -91,7 +101,28 @@ pub fn Draft.finish(self, take heading: Excerpt?) -> Part {
     fail Problem { source_line, message: "this repeat has no :| to end it" }
   }
 
-  Part { heading, marks: @marks, labels: @labels }
+  Part { heading, marks: @with_own_tune(), labels: @labels }
+}
+
+// The part's own tune replaces any that came with its rhythm.
+fn Draft.with_own_tune(self) -> List<Mark> {
+  source_line = @tune_line else return @marks
+  syllables = @marks.count(is_sung)
+  if @tune.size != syllables {
+    pitches = @tune.size.with_noun("pitch", "pitches")
+    message = "the tune has {pitches} for {syllables.with_noun("syllable", "syllables")}"
+    fail Problem { source_line, message }
+  }
+
+  var marks = @marks, next = 0
+  for edit mark in marks {
+    if edit mark is :note(note) and edit note.lyric is some(lyric) {
+      lyric.pitches = @tune[next]
+      next += 1
+    }
+  }
+
+  marks
 }
 
 fn Draft.add_token(edit self, token: Token, tempo: Fraction, source_line: Int) {

@@ -6,6 +6,7 @@ import ./fraction { Fraction }
 import ./problem { Problem }
 import ./song { Excerpt, Part, Song }
 import ./tokens { Mistake }
+import ./tune
 
 // A part's name, where it's written in a heading or in the order.
 type Name {
@@ -29,7 +30,7 @@ pub fn read_song(text: Str) -> Song {
   var reader = Reader {}
   for index, line in typed_lines(text.trim_prefix("\u{feff}")) {
     reader.source_line = index + 1
-    reader.read_line(unicode.trim(line.cut('#').0)) catch Mistake(mistake) {
+    reader.read_line(line) catch Mistake(mistake) {
       fail Problem { source_line: index + 1, message: mistake.message }
     }
   }
@@ -48,7 +49,8 @@ fn typed_lines(text: Str) -> List<Str> {
   )
 }
 
-fn Reader.read_line(edit self, line: Str) {
+fn Reader.read_line(edit self, typed: Str) {
+  line = unicode.trim(typed.cut('#').0)
   if line.strip_prefix("[") is some(bracketed) {
     (heading, some("")) = bracketed.cut(']')
       else fail Mistake { message: "a heading such as [verse 1] needs a line to itself" }
@@ -62,6 +64,11 @@ fn Reader.read_line(edit self, line: Str) {
     ("tempo", some(tempo)) => @tempo = read_tempo(unicode.trim(tempo))
     ("order", some(names)) => for name in names.split(',') { @order.push(@read_name(name)) }
     ("rhythm", some(name)) => @draft.borrow_rhythm(@parts[@find_part(@read_name(name), "above")])
+    ("tune", some(_)) => {
+      // A # may be a sharp here, so the tune finds its own comment.
+      pitches = typed.cut(':').1 else panic("the key ends at a colon")
+      @draft.add_tune(tune.read_line(pitches), @source_line)
+    }
     else => @read_words(line)
   }
 }
@@ -86,11 +93,11 @@ fn Reader.start_part(edit self, take heading: Name) {
 }
 
 fn Reader.finish_part(edit self) {
-  if @heading is none and @draft.is_empty() { return }
+  draft = replace(edit @draft, Draft())
+  if @heading is none and draft.is_empty() { return }
   if @heading is some(heading) { @positions[heading.key()] = @parts.size }
   typed = @heading.map(name => Excerpt { text: name.typed, source_line: name.source_line })
-  @parts.push(@draft.finish(typed))
-  @draft = Draft()
+  @parts.push(draft.finish(typed))
 }
 
 fn Reader.find_part(self, name: Name, place: Str) -> Size {

@@ -116,3 +116,55 @@ test "a lone mark is refused inside an unfinished word" {
   expect complaint("{begun} {mark} by")
     == "line {begun.count("\n") + 1}: \"{mark}\" has a syllable with no letters"
 }
+
+// Each syllable as it's sung, with its pitches.
+fn tuned(text: Str) -> Text {
+  lyrics = unfold.unfold(read_song("tempo: 90\n{text}")).filter_map(note => note.lyric)
+  lyrics
+    .map(lyric => "{lyric.lettering.text}={lyric.pitches.map(share => "{share.pitch}").join("~")}")
+    .join(" ")
+}
+
+test "a part's tunes add up, wherever they stand" {
+  text = each(
+    "tune: C D# E~F\nHush ba-by",
+    "Hush ba-by\nTUNE\u{a0}:C D# E~F # softly: a lullaby",
+    "tune: C\nHush ba-\ntune:\ntune: D#\nby\ntune: E~F",
+    "tune: # to come\n[a]\ntune: C D# E~F\nHush ba-by",
+  )
+  expect tuned(text) == "Hush=C4 ba=D#4 by=E4~F4"
+}
+
+test "a repeat's pitches are written once, and rests and joined marks take none" {
+  expect tuned("tune: C | D E\n_ |: « you » _ & :| | me ?")
+    == "« you »=C4 &=D4 « you »=C4 &=D4 me ?=E4"
+}
+
+test "a rhythm lends its tune, even a borrowed one, unless the borrower has its own" {
+  lenders = "[a]\ntune: C D~E\nla _ la\n[b]\nrhythm: a\nlo lo\n[c]\n"
+  expect tuned("order: c\n{lenders}rhythm: b\ndo re") == "do=C4 re=D4~E4"
+
+  own = each("tune: F~G A\nrhythm: b\ndo re", "rhythm: b\ndo re\ntune: F~G A")
+  expect tuned("order: c, d, b\n{lenders}{own}\n[d]\nrhythm: c\nmi fa")
+    == "do=F4~G4 re=A4 mi=F4~G4 fa=A4 lo=C4 lo=D4~E4"
+}
+
+expect tuned("[a]\ntune: C\nla\n[b]\nlo") == "la=C4 lo="
+
+test "a wrong count is refused at the part's first tune" {
+  (text, line, counts) = each(
+    ("tune: C C~D G\nTwin-kle, twin-kle", 2, "3 pitches for 4 syllables"),
+    ("|: la :|\ntune: C\ntune: C", 3, "2 pitches for 1 syllable"),
+    ("tune:\nla", 2, "0 pitches for 1 syllable"),
+    ("tune: C\n_", 2, "1 pitch for 0 syllables"),
+    ("tune: C D\n[a]\nla la", 2, "2 pitches for 0 syllables"),
+    ("[a]\ntune: C D\nla la\n[b]\nrhythm: a\ntune: E\nlo lo", 7, "1 pitch for 2 syllables"),
+    ("order: a\n[a]\nla\n[b]\ntune: C D\nlo", 6, "2 pitches for 1 syllable"),
+  )
+  expect complaint("tempo: 90\n{text}") == "line {line}: the tune has {counts}"
+}
+
+test "a bad pitch is refused at its own line" {
+  expect complaint("tempo: 60\ntune: C\ntune: H4\nHush now")
+    == "line 3: \"H4\" isn't a pitch, which looks like G, F# or Bb3, in an octave from 2 to 6"
+}

@@ -9,7 +9,8 @@ pub type Ending = mid_word | word | typed_line | part
 // A syllable's pitches share its length, in proportion to their weights.
 pub data Share { pitch: Pitch, weight: Fraction }
 
-pub data Lyric { lettering: Lettering, ending: Ending }
+// It has no pitches if its part has no tune, and several if it's slurred.
+pub data Lyric { lettering: Lettering, ending: Ending, pitches: List<Share> = [] }
 
 // A note with no lyric is a rest. The tempo is in beats per minute.
 pub data Note { lyric: Lyric?, beats: Fraction, tempo: Fraction, source_line: Int }
