@@ -13,9 +13,21 @@ pub fn sheet(show: Show) -> Text {
 
     sung = show.syllables_of(line)
     text.add("  {clock(showing.shown)} to {clock(showing.leaves)}  {words(sung)}\n")
-    for syllable in sung {
-      text.add("    {clock(syllable.start)}  {syllable.lettering.text}\n")
-    }
+    for syllable in sung { text.add(rows(syllable)) }
+  }
+
+  text
+}
+
+fn rows(syllable: Syllable) -> Text {
+  if syllable.tones.is_empty() {
+    return "    {clock(syllable.start)}  {syllable.lettering.text}\n"
+  }
+
+  var text = ""
+  for at, tone in syllable.tones {
+    sung = if at == 0 { syllable.lettering.text[..] } else { "~" }
+    text.add("    {clock(tone.start)}  {sung}  {tone.pitch}\n")
   }
 
   text

@@ -21,6 +21,8 @@ pub type Show {
 }
   claim timeline.in_order(@syllables)
   claim dot.follows(@hops, @syllables)
+  // Each syllable's pitches start as the dot lands, and end when the syllable does.
+  claim every syllable in @syllables { timeline.is_filled(syllable) }
   claim countdown.counts_in(@countdowns, @syllables)
   claim countdown.keep_to_silence(@countdowns, @syllables)
   claim lines.covers(@lines, @syllables.size) and @showings.size == @lines.size

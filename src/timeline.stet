@@ -1,7 +1,11 @@
 // Turns beats into times.
 import ./font { Lettering }
+import ./pitch { Pitch }
 import ./problem { Problem }
-import ./song { Ending, Note }
+import ./slur
+import ./song { Ending, Note, Share }
+
+pub data Tone { pitch: Pitch, start: Int, end: Int }
 
 // Times are milliseconds from the start of the animation. `beat` is the length of one beat.
 pub data Syllable {
@@ -11,6 +15,7 @@ pub data Syllable {
   end: Int,
   beat: Int,
   source_line: Int,
+  tones: List<Tone>,
 }
 
 pub spec fn in_order(syllables: [Syllable]) -> Bool {
@@ -18,6 +23,15 @@ pub spec fn in_order(syllables: [Syllable]) -> Bool {
     and every j in 0..syllables.size {
       every i in 0..j { syllables[i].end <= syllables[j].start }
     }
+}
+
+// A syllable's pitches start as it does and end as it does, with no gap or overlap between them.
+pub spec fn is_filled(syllable: Syllable) -> Bool {
+  every at, tone in syllable.tones {
+    tone.start < tone.end
+      and tone.start == (syllable.tones.get(at - 1)?.end else syllable.start)
+      and (at + 1 < syllable.tones.size or tone.end == syllable.end)
+  }
 }
 
 const nanos_per_ms = 1_000_000
@@ -39,9 +53,17 @@ pub spec fn keeps_time(syllables: [Syllable], notes: [Note], intro: Int) -> Bool
     and every at in 0..notes.size { is_timed(notes, at, intro, syllables) }
 }
 
-// Every note lasts a millisecond or more, and all of them together less than 292 years.
+// Every note and pitch lasts a millisecond or more, and all of them together less than 292 years.
 pub spec fn can_be_timed(notes: [Note]) -> Bool {
-  notes.all(note => nanos_of(note) >= 1_000_000) and notes.sum(note => nanos_of(note)) < 1 << 63
+  notes.all(note => nanos_of(note) >= 1_000_000)
+    and notes.all(note => note.lyric is not some(lyric) or has_room(lyric.pitches, nanos_of(note)))
+    and notes.sum(note => nanos_of(note)) < 1 << 63
+}
+
+spec fn has_room(pitches: [Share], nanos: Int) -> Bool {
+  every at in 0..pitches.size {
+    slur.taken_by(pitches, at + 1, nanos) - slur.taken_by(pitches, at, nanos) >= 1_000_000
+  }
 }
 
 // Lengths are added up in nanoseconds, so that rounding each time to a millisecond causes no drift.
@@ -50,6 +72,9 @@ pub fn time_notes(notes: [Note], intro: Size) -> List<Syllable> {
   claim if succeeds { in_order(result) }
   claim if succeeds { result.all(syllable => syllable.start >= intro) }
   claim if succeeds { keeps_time(result, notes, intro) }
+  claim if succeeds {
+    every syllable in result { is_filled(syllable) }
+  }
 
   var syllables = List<Syllable>(), elapsed = 0
   for at, note in notes {
@@ -60,16 +85,17 @@ pub fn time_notes(notes: [Note], intro: Size) -> List<Syllable> {
     // This is what keeps the syllables in order.
     invariant every syllable in syllables { syllable.end <= intro + elapsed / nanos_per_ms }
 
-    start = intro + elapsed / nanos_per_ms
+    began = elapsed
     elapsed = elapsed.checked_add(length_in_nanos(note)) else fail too_long(note)
     if note.lyric is some(lyric) {
       syllables.push(Syllable {
         lettering: lyric.lettering,
         ending: lyric.ending,
-        start,
+        start: intro + began / nanos_per_ms,
         end: intro + elapsed / nanos_per_ms,
         beat: (60_000 * note.tempo.bottom).ceil_div(note.tempo.top),
         source_line: note.source_line,
+        tones: time_pitches(lyric.pitches, intro, began, elapsed) else fail too_short(note),
       })
     }
   }
@@ -87,6 +113,44 @@ spec fn is_timed(notes: [Note], at: Int, intro: Int, syllables: [Syllable]) -> B
     and syllable.end == intro + notes[..at + 1].sum(note => nanos_of(note)) / 1_000_000
     and syllable.beat == (60_000 * written.tempo.bottom).ceil_div(written.tempo.top)
     and syllable.source_line == written.source_line
+    and keeps_tune(
+      syllable.tones,
+      lyric.pitches,
+      intro,
+      notes[..at].sum(note => nanos_of(note)),
+      nanos_of(written),
+    )
+}
+
+// Each pitch becomes one tone, which starts when the pitches before it have had their shares.
+spec fn keeps_tune(tones: [Tone], pitches: [Share], intro: Int, began: Int, nanos: Int) -> Bool {
+  tones.size == pitches.size and every at, tone in tones {
+    tone.pitch == pitches[at].pitch
+      and tone.start == intro + (began + slur.taken_by(pitches, at, nanos)) / 1_000_000
+      and tone.end == intro + (began + slur.taken_by(pitches, at + 1, nanos)) / 1_000_000
+  }
+}
+
+// `began` and `ended` are the syllable's nanoseconds since the intro. Returns none if a pitch would
+// last less than a millisecond.
+fn time_pitches(pitches: [Share], intro: Size, began: Int, ended: Int) -> List<Tone>? {
+  require 0 <= began <= ended
+  claim (result is not none) == has_room(pitches, ended - began)
+  claim if result is some(timed) { keeps_tune(timed, pitches, intro, began, ended - began) }
+
+  var tones = List<Tone>(), start = 0
+  for at, end in slur.ends(pitches, ended - began) {
+    if end - start < nanos_per_ms { return none }
+    tones.push(Tone {
+      pitch: pitches[at].pitch,
+      start: intro + (began + start) / nanos_per_ms,
+      end: intro + (began + end) / nanos_per_ms,
+    })
+
+    start = end
+  }
+
+  tones
 }
 
 // This rounds up, so that three triplets reach the next beat and don't stop just short of it.
@@ -96,11 +160,12 @@ fn length_in_nanos(note: Note) -> Int {
   top = i128(nanos_per_minute) * note.beats.top * note.tempo.bottom
   bottom = i128(note.beats.bottom) * note.tempo.top
   nanos = Int.of((top + bottom - 1) / bottom) else fail too_long(note)
-  if nanos < nanos_per_ms {
-    fail Problem { source_line: note.source_line, message: "a note lasts less than a millisecond" }
-  }
-
+  if nanos < nanos_per_ms { fail too_short(note) }
   nanos
+}
+
+fn too_short(note: Note) -> Problem {
+  Problem { source_line: note.source_line, message: "a note lasts less than a millisecond" }
 }
 
 fn too_long(note: Note) -> Problem {

@@ -26,3 +26,39 @@ test "a note that can't be timed is refused" {
     message: "the song would last for centuries",
   }
 }
+
+fn tone_times(text: Str) -> List<(Int, Int)> {
+  syllables = time_notes(unfold.unfold(notation.read_song(text)), 0)
+  syllables.flat_map(syllable => syllable.tones.map(tone => (tone.start, tone.end)))
+}
+
+expect tone_times("tempo: 60\ntune: G(3)~A E\nla(2) _ la")
+  == [(0, 1500), (1500, 2000), (3000, 4000)]
+
+expect tone_times("tempo: 60\ntune: C~D~E\nla") == [(0, 333), (333, 666), (666, 1000)]
+
+test "only the proportions of a slur's numbers matter" {
+  slur = each(
+    "C(2)~D",
+    "C(2/3)~D(1/3)",
+    "C(.2)~D(.1)",
+    "C(2/4294967291)~D(1/4294967291)",
+    "C(4294967294)~D(2147483647)",
+  )
+  expect tone_times("tempo: 60\ntune: {slur}\nla(3)") == [(0, 2000), (2000, 3000)]
+  expect tone_times("tempo: 60\ntune: {slur}\nla(.003)") == [(0, 2), (2, 3)]
+}
+
+test "a slur's numbers need no common denominator" {
+  half = List.filled_by(200, at => "C(1/{1000 + at})").join("~")
+  times = tone_times("tempo: 60\ntune: {half}~{half}\nla(8)")
+  expect times.size == 400 and times[200].0 == 4000 and times[399].1 == 8000
+}
+
+test "each pitch of a slur has to last a millisecond" {
+  (slur, beats) = each(("C~D~E", ".002999"), ("C(1000)~D", "1"), ("C~D(4000000000)", "1"))
+  expect tone_times("tempo: 60\ntune: {slur}\nla({beats})") fails Problem {
+    source_line: 3,
+    message: "a note lasts less than a millisecond",
+  }
+}

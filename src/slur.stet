@@ -1,0 +1,44 @@
+// Shares a syllable's length among its pitches.
+//
+// The weights of a long slur may have no common denominator that fits in a number, so each is
+// counted in steps of 2^-64. Rounding to the nearest nanosecond then hides that, and thirds of a
+// syllable come out even.
+import ./song { Share }
+
+spec fn steps_of(share: Share) -> Int { share.weight.top * (1 << 64) / share.weight.bottom }
+
+// How much of `length` the first `count` pitches take.
+pub spec fn taken_by(pitches: [Share], count: Int, length: Int) -> Int {
+  whole = pitches.sum(share => steps_of(share))
+  if not 0 < count <= pitches.size or whole <= 0 { return 0 }
+  (2 * length * pitches[..count].sum(share => steps_of(share)) + whole) / (2 * whole)
+}
+
+// How far into the syllable each pitch ends.
+pub fn ends(pitches: [Share], length: Int) -> List<Int> {
+  require length >= 0
+  claim result.size == pitches.size
+  claim every at, end in result {
+    end == taken_by(pitches, at + 1, length) and 0 <= end <= length
+  }
+
+  claim pitches.is_empty() or result.last() == length
+
+  var whole: i128 = 0
+  for share in pitches { whole += steps(share) }
+
+  var found = List<Int>(), so_far: i128 = 0
+  for share in pitches {
+    so_far += steps(share)
+    end = i128(length).mul_div(so_far, whole, :half_up) else panic("a share is within the whole")
+    found.push(Int(end))
+  }
+
+  found
+}
+
+fn steps(share: Share) -> i128 {
+  claim result == steps_of(share) and result > 0
+
+  i128(share.weight.top) * (1 << 32) * (1 << 32) / share.weight.bottom
+}
