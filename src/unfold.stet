@@ -58,21 +58,28 @@ spec fn repeated(passage: [Note], times: Int) -> [Note] {
   if times <= 0 { [] } else { repeated(passage, times - 1) + passage }
 }
 
+// A rest or a syllable counts as one note, but a slur as one for each of its pitches.
+spec fn note_count(notes: [Note]) -> Int {
+  notes.sum(note => max(note.lyric?.pitches.size else 0, 1))
+}
+
 pub fn unfold(song: Song, max_notes: Size = default_max_notes) -> List<Note> {
   claim if succeeds { result == as_sung(song) }
   claim succeeds
-    == (as_sung(song).size <= max_notes and as_sung(song).any(note => note.lyric is not none))
+    == (note_count(as_sung(song)) <= max_notes
+      and as_sung(song).any(note => note.lyric is not none))
 
-  var notes = List<Note>()
+  var notes = List<Note>(), room = max_notes
   for at, position in song.order {
     invariant notes == song.order[..at].flat_map(earlier => sung_part(song, earlier))
 
-    var part = unfold_repeats(song.parts[position].marks, max_notes - notes.size) else {
+    var part = unfold_repeats(song.parts[position].marks, room) else {
       message = "the song unfolds to more than {max_notes} notes. If it should, raise --max-notes"
       fail Problem { source_line: none, message }
     }
 
     mark_last_syllable(edit part)
+    room -= count_notes(part)
     notes.append(part)
   }
 
@@ -90,25 +97,34 @@ fn mark_last_syllable(edit part: List<Note>) {
   if edit last.lyric is some(lyric) { lyric.ending = :part }
 }
 
+fn count_notes(notes: [Note]) -> Int {
+  claim result == note_count(notes)
+
+  notes.sum(note => if note.lyric is some(lyric) { max(lyric.pitches.size, 1) } else { 1 })
+}
+
 // Returns none if there would be more notes than there's room for.
 fn unfold_repeats(marks: [Mark], room: Int) -> List<Note>? {
   spec whole = written_out(marks, 0, marks.size)
   claim if result is some(unfolded) {
-    unfolded == whole and whole.size <= room
+    unfolded == whole and note_count(whole) <= room
   } else {
-    whole.size > room
+    note_count(whole) > room
   }
 
-  var notes = List<Note>(), repeat_starts = List<Size>()
+  var notes = List<Note>(), repeat_starts = List<Size>(), count = 0
   for at, mark in marks {
-    invariant notes == written_out(marks, 0, at)
+    invariant notes == written_out(marks, 0, at) and count == note_count(notes)
     invariant repeat_starts.size == open_repeats(marks, at).size
     invariant every depth, start in repeat_starts {
       start == written_out(marks, 0, open_repeats(marks, at)[depth]).size
     }
 
     match mark {
-      :note(note) => notes.push(note)
+      :note(note) => {
+        notes.push(note)
+        count += count_notes(notes.last_items(1))
+      }
       :repeat_start => repeat_starts.push(notes.size)
       :repeat_end(times) => {
         start = repeat_starts.pop() else panic("the reader refuses a :| with no |:")
@@ -119,7 +135,9 @@ fn unfold_repeats(marks: [Mark], room: Int) -> List<Note>? {
 
         // The notes since `start` are just what's written between this sign and its |:.
         prove written_out(marks, 0, at + 1) == before + repeated(passage, times)
-        if notes.size + i128(passage.size) * (times - 1) > room { return none }
+        added = i128(count_notes(passage)) * (times - 1)
+        if count + added > room { return none }
+        count += Int(added)
         for time in 1..times {
           invariant notes == before + repeated(passage, time)
 
@@ -129,5 +147,5 @@ fn unfold_repeats(marks: [Mark], room: Int) -> List<Note>? {
     }
   }
 
-  if notes.size <= room { notes } else { none }
+  if count <= room { notes } else { none }
 }

@@ -23,6 +23,19 @@ test "a runaway repeat is stopped" {
   }
 }
 
+test "each pitch of a slur counts as a note" {
+  (words, count) = each(
+    ("tune: C~D~E F\na _ b", 5),
+    ("tune: C~D E~F~G\n|: a |: b :| :|x3", 24),
+    ("order: one, two, one\n[one]\ntune: C~D\na\n[two]\nrhythm: one\nb", 6),
+  )
+  expect sung(words, max_notes: count) == sung(words)
+  expect sung(words, max_notes: count - 1) fails Problem {
+    source_line: none,
+    message: "the song unfolds to more than {count - 1} notes. If it should, raise --max-notes",
+  }
+}
+
 expect sung("a\n[one]\nb\n[two]\nc") == "a b c"
 
 expect sung("order: Verse  1, chorus\norder: chorus\n[chorus]\nc\n[verse 1]\nv\n[spare]\ns")

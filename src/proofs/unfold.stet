@@ -32,7 +32,7 @@ proof fn splits_at_open_repeat(marks: [Mark], end: Int, depth: Int) {
 // So a part that's already too long can be refused before the rest is unfolded.
 proof fn only_grows(marks: [Mark], earlier: Int, end: Int) {
   require 0 <= earlier <= end <= marks.size
-  claim written_out(marks, 0, earlier).size <= written_out(marks, 0, end).size
+  claim note_count(written_out(marks, 0, earlier)) <= note_count(written_out(marks, 0, end))
   decreases end
 
   if earlier < end {
