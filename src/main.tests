@@ -261,6 +261,43 @@ test "pitches follow the order and the repeats" with scenarios {
   expect_sheet(song, sheet)
 }
 
+test "a part with no tune brings a warning, in a song that has one" with scenarios {
+  song = "tempo: 60\n[sung]\ntune: E C\nHush now.\n[spoken]\nGood night.\n"
+  sheet = """
+    page 1
+      0:00.000 to 0:10.200  Hush now.
+        0:05.000  Hush  E4
+        0:06.000  now.  C4
+      0:00.000 to 0:10.200  Good night.
+        0:07.000  Good
+        0:08.000  night.
+
+    """
+  expect_sheet(song, sheet, ["line 5: this part has no tune, so it's silent"])
+}
+
+test "only sung parts with syllables are called silent, and only for a sung tune" with scenarios {
+  silent = "this part has no tune, so it's silent"
+  unsung = "isn't in the order, so it isn't sung"
+  (song, messages): (Str, List<Text>) = each(
+    (
+      "Hush:\n[a]\ntune: C\nla",
+      ["line 1: {silent}", "line 2: \"Hush:\" isn't a setting, so it's sung"],
+    ),
+    (
+      "order: b, a, b\n[a]\ntune: C\nla\n[b]\nlo(4)\n[c]\nlu",
+      ["line 6: {silent}", "line 8: [c] {unsung}"],
+    ),
+    ("[a]\ntune: C\nla\n[pause]\n_\n[b]\nrhythm: a\nlo", []),
+    ("order: b\n[a]\ntune: C\nla\n[b]\nlo", ["line 3: [a] {unsung}"]),
+    ("[pause]\ntune:\n_\n[a]\nla", []),
+  )
+  with_tool(() => {
+    ran = run_command("--cues", input: "tempo: 60\n{song}")
+    expect ran.exit_code == 0 and ran.stderr == warned(messages)
+  })
+}
+
 test "a wrong count or a bad pitch exits with 1" with scenarios {
   with_tool(() => {
     expect run_command("--cues", input: "tempo: 60\ntune: C C~D G\nTwin-kle, twin-kle\n")
