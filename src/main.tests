@@ -453,6 +453,11 @@ fn expect_every_rule(score: Score, rows: screen.Rows, lead: LeadSeconds) {
     expect ran.stderr == warned(score.warnings()) + warnings_for(seen, sung, lead)
     expect run_command("{options} --cues", input: score.text)
       == CommandResult { stdout: cue_sheet_for(seen, sung), stderr: ran.stderr }
+
+    // A tune never adds or moves a landing, line, page or countdown.
+    if score.text.contains("tune:") {
+      expect run_command(options, input: score.text.replace("tune:", "#")).stdout == ran.stdout
+    }
   })
 }
 
@@ -572,7 +577,13 @@ fn cue_sheet_for(seen: Seen, sung: [Sung]) -> Text {
 
     syllables = sung_in_line(seen, sung, at)
     sheet.add("  {clock(line.fades.shown)} to {clock(line.fades.leaves)}  {words(syllables)}\n")
-    for syllable in syllables { sheet.add("    {clock(syllable.start)}  {syllable.text}\n") }
+    for syllable in syllables {
+      pitch = syllable.tones.first().map(tone => "  {tone.pitch}") else ""
+      sheet.add("    {clock(syllable.start)}  {syllable.text}{pitch}\n")
+      for later in 1..syllable.tones.size {
+        sheet.add("    {clock(syllable.tones[later].start)}  ~  {syllable.tones[later].pitch}\n")
+      }
+    }
   }
 
   sheet

@@ -35,6 +35,16 @@ pub table Repeat | sign: Str | times: Int {
   four_times     | ":|x4"    | 4
 }
 
+// What one syllable is sung to. Each pitch is followed by its twelfths of the syllable.
+pub table Slur | written: Str           | sung: Str {
+  plain        | "a"                    | "A4 12"
+  sharp        | "F#"                   | "F#4 12"
+  low          | "bb2"                  | "Bb2 12"
+  dotted       | "G(3)~A"               | "G4 9, A4 3"
+  repeated     | "C#6~c#6~A"            | "C#6 4, C#6 4, A4 4"
+  fractions    | "G(1/3)~F#(.5)~A(1/6)" | "G4 4, F#4 6, A4 2"
+}
+
 // Chooses one of the parts, by counting around them.
 pub type Pick = Int where 0 <= it <= 5
 pub type Order = List<Pick> where it.size <= 4
@@ -50,8 +60,18 @@ pub type Step =
   | repeat_end(Repeat)
   | new_part
   | new_verse(rhythm: Pick)
+  | tune(Slur)
 
-pub data Sung { text: Text, ends_word: Bool, start: Int, end: Int, source_line: Int }
+pub data Tone { pitch: Text, start: Int, end: Int }
+
+pub data Sung {
+  text: Text,
+  ends_word: Bool,
+  start: Int,
+  end: Int,
+  source_line: Int,
+  tones: List<Tone>,
+}
 
 // Every length at every tempo is a whole number of these.
 const ticks_per_ms = 1680
@@ -65,10 +85,24 @@ type Note {
   signs: Int,
   source_line: Int,
   label: Text? = none,  // its word, if that starts a line and has a colon after it
+  slur: Slur? = none,
 }
 
 fn Note.ticks(self) -> Int {
   60_000 * ticks_per_ms * @length.twelfths / (12 * @tempo.per_minute)
+}
+
+fn Note.tones(self, start_ticks: Int) -> List<Tone> {
+  slur = @slur else return []
+  var tones = List<Tone>(), now = 12 * start_ticks
+  for share in slur.sung.split(',') {
+    [pitch, twelfths] = share.words().list() else panic("a share has two words")
+    start = now / (12 * ticks_per_ms)
+    now += @ticks() * (twelfths.to_int() else panic("a bad number"))
+    tones.push(Tone { pitch, start, end: now / (12 * ticks_per_ms) })
+  }
+
+  tones
 }
 
 // `notes` are as they're written, and `route` has their positions as they're sung.
@@ -83,6 +117,7 @@ pub type Score {
   current: Part = Part {},
   repeat_starts: List<Int> = [],
   blanks: List<Int>? = none,  // in a verse, the borrowed notes that still need a syllable
+  motif: List<Slur> = [],     // what the current part's own tune goes around, if it has one
 }
 
 // An empty order isn't written. The first part has a heading only if something may have to name it.
@@ -144,6 +179,7 @@ fn Score.follow(edit self, step: Step) {
       @follow(:new_part)
       @borrow_rhythm(pick % @finished.size)
     }
+    :tune(slur) => @motif.push(slur)
   }
 }
 
@@ -221,6 +257,7 @@ fn Score.fill_blank(edit self, syllable: Str, ends_word: Bool, length: Length) {
     ..typed,
     length: if length == :plain { borrowed.length } else { length },
     signs: borrowed.signs,
+    slur: borrowed.slur,
   }
 
   // A borrowed rest has the tempo of the syllable before it, or else of the verse's first.
@@ -233,8 +270,22 @@ fn Score.finish_part(edit self) {
   while not @repeat_starts.is_empty() { @follow(:repeat_end(:plain)) }
   while @blanks?.first() is not none { @fill_blank("lo", true, :plain) }
   if @current.notes.is_empty() { @follow(:word(:short, :quick)) }
+  if not @motif.is_empty() { @write_tune() }
   @finished.push(replace(edit @current, Part {}))
   @blanks = none
+  @motif = []
+}
+
+// Writes five syllables' pitches to a line.
+fn Score.write_tune(edit self) {
+  var written = 0
+  for edit note in @current.notes {
+    if note.text is none { continue }
+    slur = @motif[written % @motif.size]
+    note.slur = slur
+    @text.add("{if written % 5 == 0 { "\ntune:" } else { "|" }} {slur.written} ")
+    written += 1
+  }
 }
 
 pub fn Score.sung(self, intro: Int) -> List<Sung> {
@@ -243,6 +294,7 @@ pub fn Score.sung(self, intro: Int) -> List<Sung> {
     for at in @finished[position].route {
       note = @finished[position].notes[at]
       start = now / ticks_per_ms
+      tones = note.tones(now)
       now += note.ticks()
       if note.text is some(text) {
         end = now / ticks_per_ms
@@ -252,6 +304,7 @@ pub fn Score.sung(self, intro: Int) -> List<Sung> {
           start,
           end,
           source_line: note.source_line,
+          tones,
         })
       }
     }
@@ -262,12 +315,18 @@ pub fn Score.sung(self, intro: Int) -> List<Sung> {
 
 // What the librarian should be told of what she typed, from the top of the file down.
 pub fn Score.warnings(self) -> List<Text> {
+  has_tune = @sung(intro: 0).any(syllable => not syllable.tones.is_empty())
   var warnings = List<Text>()
   for position, part in @finished {
     if not @order.has(position) {
       line = @heading_lines.get(position) else panic("with an order, every part has a heading")
       warnings.push("line {line}: [part {position}] isn't in the order, so it isn't sung")
       continue
+    }
+
+    if has_tune and part.notes.any(note => note.text is not none and note.slur is none) {
+      line = @heading_lines.get(position) else 1
+      warnings.push("line {line}: this part has no tune, so it's silent")
     }
 
     for note in part.notes {
