@@ -25,6 +25,12 @@ pub Pitch is Shown {
   fn text(self) -> Text { "{@letter.name.upper_ascii()}{@accidental.sign}{@octave}" }
 }
 
+// In equal temperament, with A4 at 440 Hz.
+pub fn Pitch.hertz(self) -> F64 {
+  above_middle_c = 12 * (@octave - 4) + @letter.semitones_above_c + @accidental.semitones
+  440.0 * (F64(above_middle_c - Letter.a.semitones_above_c) / 12.0).exp2()
+}
+
 // Reads a pitch such as G, f#5 or Bb3.
 pub fn parse(text: Str) -> Pitch? {
   first = text.first_bytes(1)

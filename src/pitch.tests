@@ -14,3 +14,9 @@ test "anything else isn't a pitch" {
   expect parse(each("", "H", "C1", "C7", "C04", "C44", "C+4", "C4#", "CB", "Cbb", "C#b", "é", "Cé"))
     is none
 }
+
+test "pitches have their usual frequencies" {
+  names = "C D E F G A B F# Bb Cb B# C2 A5 B6".words().list()
+  expect names.filter_map(name => parse(name)?.hertz().to_fixed(1)).join(" ")
+    == "261.6 293.7 329.6 349.2 392.0 440.0 493.9 370.0 466.2 246.9 523.3 65.4 880.0 1975.5"
+}
