@@ -8,19 +8,22 @@ import ./screen
 import ./show { Show }
 import ./slips
 import ./song { Song }
+import ./soundtrack
 import ./svg
 import ./timeline
 import ./unfold
+import ./wav
 
 // Makes a sing-along animation from a song's syllables and their lengths.
 data Options {
   song: cli.File?,  // the song, or standard input if it's left out
   out: cli.File?,  // where to save the animation, instead of printing it
   cues: Bool,  // write a cue sheet in plain text, instead of the SVG
+  wav: Bool,  // write the tune as a WAV, instead of the SVG
   rows: screen.Rows = screen.default_rows,  // lines on a page; fewer give larger letters
   lead: Duration = 2s,  // how long before it's sung each line should be up
   max_notes: Size = unfold.default_max_notes,  // stop if the song unfolds to more notes than this
-}
+} where not (cues and wav), "choose just one of --cues and --wav"
 
 Options is cli.Cli { song as "SONG", out as "-o --out" }
 
@@ -49,16 +52,32 @@ fn run(options: Options) {
       and warn_of_late_lines(listed) called
   }
 
+  claim before wav.record(recorded) {
+    last notation.read_song returned parsed
+      and last soundtrack.plan(heard) returned recorded
+      and is_as_asked(heard, parsed, options)
+      and warn_of_slips(parsed) called
+      and warn_of_late_lines(heard) called
+  }
+
   if would_overwrite_song(options) { fail OutputIsSong {} }
 
   bytes = io.reader_or_stdin(options.song?.path()).read_all()
   text = bytes.utf8() else fail Problem { source_line: none, message: "the song isn't UTF-8 text" }
   written = notation.read_song(text)
   planned = show.plan(unfold.unfold(written, options.max_notes), options.rows, options.lead.ms())
+
+  // This comes before the warnings, since a song that's refused gets none.
+  sound = if options.wav { some(soundtrack.plan(planned)) } else { none }
   warn_of_slips(written)
   warn_of_late_lines(planned)
 
-  output = if options.cues { cues.sheet(planned) } else { svg.draw(written.title, planned) }
+  output = match sound {
+    some(track) => wav.record(track)
+    none if options.cues => cues.sheet(planned).into_bytes()
+    none => svg.draw(written.title, planned).into_bytes()
+  }
+
   io.save_or_print(options.out?.path(), add => add(output))
 }
 

@@ -1,6 +1,7 @@
 // These tests run the real main on a simulated machine.
-import server/scenarios { CommandResult, read_file, run_command, write_file }
-import ./model { Order, Pick, Score, Step, Sung }
+import server/scenarios { CommandResult, read_file, read_file_bytes, run_command, write_file }
+import ./listener { Expected }
+import ./model { Order, Pick, Score, Slur, Step, Sung }
 import ./viewer { Seen }
 
 const hush = """
@@ -308,6 +309,53 @@ test "a wrong count or a bad pitch exits with 1" with scenarios {
   })
 }
 
+test "the WAV counts the singers in, and plays the tune" with scenarios {
+  counts = [2000, 3000, 4000].map(start => Expected {
+    hertz: 440.0,
+    start,
+    end: start + 200,
+    is_count: true,
+  })
+
+  melody = [
+    Expected { hertz: 440.0, start: 5000, end: 6000 },
+    Expected { hertz: 329.63, start: 6000, end: 7000 },
+  ]
+  with_tool(() => {
+    expect run_command("--wav -o hush.wav", input: "tempo: 60\ntune: A E\nHush now\n")
+      == CommandResult {}
+    listener.expect_to_hear(saved("hush.wav"), counts + melody, length: 8000)
+  })
+}
+
+fn saved(name: Str) -> List<u8> { read_file_bytes(name) else panic("nothing was saved") }
+
+const no_tune =
+  "nothing that's sung has a tune, so there's no sound. Add a line such as \"tune: C D E\""
+
+test "a song that can't be sounded is refused, with no warnings and no output" with scenarios {
+  option = "--wav"
+  (words, message) = each(
+    ("Hush now\n", no_tune),
+    ("Hush: now", no_tune),
+    ("tune: A E\nHush: now(1794)", "the sound would last over 30 minutes"),
+  )
+  with_tool(() => {
+    write_file("out", "old")
+    expect run_command("{option} {each("", "-o out")}", input: "tempo: 60\n{words}")
+      == refusal(1, message)
+    expect read_file("out") == "old"
+    expect run_command("", input: "tempo: 60\n{words}").exit_code == 0
+  })
+}
+
+test "only one kind of output can be asked for" with scenarios {
+  with_tool(() => {
+    expect run_command("hush.song --cues --wav")
+      == refusal(2, "choose just one of --cues and --wav (see --help)")
+  })
+}
+
 test "a lone number is refused, with advice to spell it out" with scenarios {
   with_tool(() => {
     expect run_command("--cues", input: "tempo: 60\n1, 2, buck-le my shoe\n")
@@ -608,6 +656,59 @@ fn expect_countdown_after_each_pause(seen: Seen, sung: [Sung]) {
   }
 
   expect counts.is_empty()
+}
+
+// Each step can add seconds of sound, all of which has to be listened to.
+type FewSteps = List<Step> where it.size <= 12
+
+test "the WAV of any song plays each pitch and count on time, and nothing else" (
+  first: Slur,
+  steps: FewSteps,
+  order: Order,
+  lead: LeadSeconds,
+) with scenarios {
+  score = Score([Step.tune(first)] + steps, order)
+  sung = score.sung(intro: 1000 * max(lead, 5))
+  with_tool(() => {
+    ran = run_command("--wav --lead {lead}s -o out", input: score.text)
+    if sung.is_empty() {
+      expect ran == refusal(1, "the song has nothing to sing")
+    } else if sung.all(syllable => syllable.tones.is_empty()) {
+      expect ran == refusal(1, no_tune)
+    } else if sung[sung.size - 1].end + 1000 > 30 * 60_000 {
+      expect ran == refusal(1, "the sound would last over 30 minutes")
+    } else {
+      drawn = run_command("--lead {lead}s", input: score.text)
+      expect ran == CommandResult { stderr: drawn.stderr }
+      sounds = sounds_for(viewer.watch(drawn.stdout), sung)
+      listener.expect_to_hear(saved("out"), sounds, length: sung[sung.size - 1].end + 1000)
+    }
+  })
+}
+
+// The model's pitches, and a count for each number that lights up in the picture.
+fn sounds_for(seen: Seen, sung: [Sung]) -> List<Expected> {
+  var sounds = sung
+    .flat_map(syllable => syllable.tones)
+    .map(tone => Expected { hertz: hertz_of(tone.pitch), start: tone.start, end: tone.end })
+  for count in seen.counts {
+    start = count.lights_up
+    coming = sung.first_where(syllable => syllable.start > start)?.tones.first() else continue
+    sounds.push(Expected { hertz: hertz_of(coming.pitch), start, end: start + 200, is_count: true })
+  }
+
+  sounds.sorted_by(sound => sound.start)
+}
+
+fn hertz_of(pitch: Str) -> F64 {
+  match pitch {
+    "Bb2" => 116.54
+    "F#4" => 369.99
+    "G4" => 392.0
+    "A4" => 440.0
+    "C#6" => 1108.73
+    else => panic("the model has no other pitch")
+  }
 }
 
 const twinkle: [u8] = embed "../songs/twinkle.song"
