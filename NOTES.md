@@ -2,7 +2,7 @@
 
 ## Open questions
 - **Does the play sign show during a pause?** The ticket only asks for it at the start and after the
-  end. It's taken to show whenever the song is stopped, so that a pause doesn't look like a fault.
+  end. It's taken not to, since it would cover words that someone may have paused to read.
 - **What does a `tune:` above the first heading belong to?** It's taken to belong to the words above
   that heading, and not to the whole song. With none there, it's refused as "for 0 syllables".
 

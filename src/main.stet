@@ -20,10 +20,13 @@ data Options {
   out: cli.File?,  // where to save the animation, instead of printing it
   cues: Bool,  // write a cue sheet in plain text, instead of the SVG
   wav: Bool,  // write the tune as a WAV, instead of the SVG
+  sound: Bool,  // put that sound inside the SVG, to start on a click
   rows: screen.Rows = screen.default_rows,  // lines on a page; fewer give larger letters
   lead: Duration = 2s,  // how long before it's sung each line should be up
   max_notes: Size = unfold.default_max_notes,  // stop if the song unfolds to more notes than this
-} where not (cues and wav), "choose just one of --cues and --wav"
+}
+  where [cues, wav, sound].count(is_chosen => is_chosen) <= 1,
+    "choose just one of --cues, --wav and --sound"
 
 Options is cli.Cli { song as "SONG", out as "-o --out" }
 
@@ -38,7 +41,7 @@ spec fn is_as_asked(planned: Show, written: Song, options: Options) -> Bool {
 fn run(options: Options) {
   // What's written out is a show of the song that was read, and its likely slips and late lines
   // have been reported.
-  claim before svg.draw(_, drawn) {
+  claim before svg.draw(_, drawn, _) {
     last notation.read_song returned parsed
       and is_as_asked(drawn, parsed, options)
       and warn_of_slips(parsed) called
@@ -68,12 +71,13 @@ fn run(options: Options) {
   planned = show.plan(unfold.unfold(written, options.max_notes), options.rows, options.lead.ms())
 
   // This comes before the warnings, since a song that's refused gets none.
-  sound = if options.wav { some(soundtrack.plan(planned)) } else { none }
+  sound = if options.wav or options.sound { some(soundtrack.plan(planned)) } else { none }
   warn_of_slips(written)
   warn_of_late_lines(planned)
 
   output = match sound {
-    some(track) => wav.record(track)
+    some(track) if options.wav => wav.record(track)
+    some(track) => svg.draw(written.title, planned, wav.record(track)).into_bytes()
     none if options.cues => cues.sheet(planned).into_bytes()
     none => svg.draw(written.title, planned).into_bytes()
   }

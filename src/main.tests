@@ -1,4 +1,5 @@
 // These tests run the real main on a simulated machine.
+import codec
 import server/scenarios { CommandResult, read_file, read_file_bytes, run_command, write_file }
 import ./listener { Expected }
 import ./model { Order, Pick, Score, Slur, Step, Sung }
@@ -328,13 +329,27 @@ test "the WAV counts the singers in, and plays the tune" with scenarios {
   })
 }
 
+test "--sound gives the same picture and warnings, with the WAV inside" with scenarios {
+  song = "tempo: 90\n[a]\ntune: A E~F\nHush now\n[b]\nsleep"
+  with_tool(() => {
+    plain = run_command("--rows 2 --lead 6s", input: song)
+    sounded = run_command("--rows 2 --lead 6s --sound", input: song)
+    expect sounded.exit_code == 0 and sounded.stderr == plain.stderr and plain.stderr != ""
+    expect sounded.stdout.starts_with(plain.stdout.trim_suffix("</svg>\n"))
+    expect sounded.stdout.ends_with("</svg>\n") and not plain.stdout.contains("<script")
+
+    _ = run_command("--rows 2 --lead 6s --wav -o out", input: song)
+    expect sounded.stdout.contains("src=\"data:audio/wav;base64,{codec.base64(saved("out"))}\"")
+  })
+}
+
 fn saved(name: Str) -> List<u8> { read_file_bytes(name) else panic("nothing was saved") }
 
 const no_tune =
   "nothing that's sung has a tune, so there's no sound. Add a line such as \"tune: C D E\""
 
 test "a song that can't be sounded is refused, with no warnings and no output" with scenarios {
-  option = "--wav"
+  option = each("--wav", "--sound")
   (words, message) = each(
     ("Hush now\n", no_tune),
     ("Hush: now", no_tune),
@@ -350,9 +365,10 @@ test "a song that can't be sounded is refused, with no warnings and no output" w
 }
 
 test "only one kind of output can be asked for" with scenarios {
+  options = each("--cues --wav", "--cues --sound", "--sound --wav", "--cues --wav --sound")
   with_tool(() => {
-    expect run_command("hush.song --cues --wav")
-      == refusal(2, "choose just one of --cues and --wav (see --help)")
+    expect run_command("hush.song {options}")
+      == refusal(2, "choose just one of --cues, --wav and --sound (see --help)")
   })
 }
 

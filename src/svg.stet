@@ -1,4 +1,5 @@
-// Writes a show as an SVG that's animated by SMIL, so it needs no script and no font.
+// Writes a show as an SVG that's animated by SMIL, so it needs no font, and no script unless it
+// has a sound.
 //
 // Html doesn't allow a number in an animation's attributes, so this builds plain text. The song's
 // own words reach it only through `escaped`.
@@ -8,6 +9,7 @@ import ./cues
 import ./dot { Hop }
 import ./font { Lettering }
 import ./placement { Frame, PlacedLine, Point }
+import ./playback
 import ./scenery
 import ./screen
 import ./show { Show }
@@ -21,7 +23,7 @@ const dot_radius = 18
 const resting_y = -27
 const hop_height = 64
 
-pub fn draw(title: Lettering?, show: Show) -> Text {
+pub fn draw(title: Lettering?, show: Show, wav: [u8]? = none) -> Text {
   placed = List.filled_by(show.lines.size, at => placement.place_line(show, at))
   zoom = F64(screen.zoom(show.rows)) / 100.0
   var svg = """
@@ -38,7 +40,9 @@ pub fn draw(title: Lettering?, show: Show) -> Text {
   svg.add("<g transform=\"translate({screen.width / 2} {screen.center_y}) scale({zoom})\">\n")
   for at, line in placed { svg.add(draw_line(show, at, line)) }
   svg.add(draw_dot(show, placed.flat_map(line => line.tops)))
-  svg.add("</g>\n</g>\n</svg>\n")
+  svg.add("</g>\n</g>\n")
+  if wav is some(sound) { svg.add(playback.elements(sound)) }
+  svg.add("</svg>\n")
   svg
 }
 
