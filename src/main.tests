@@ -738,3 +738,10 @@ test "the sample songs break at their phrases, and no line is late" with scenari
     expect ran.stderr == "" and ran.stdout.contains("<desc>{phrase}</desc>")
   })
 }
+
+test "the sample songs have a tune for every part" with scenarios {
+  with_tool(() => {
+    write_file("sample.song", each(twinkle, frere_jacques))
+    expect run_command("sample.song --wav -o sample.wav") == CommandResult {}
+  })
+}
