@@ -34,3 +34,24 @@ expect_count slips.warnings "isn't in the order" 100000
 # slides and bounces to it.
 expect_count repeats.cues '^    1111:11.000  word.$' 1
 expect_count repeats.svg '<animateTransform .* begin="66670333ms" dur="667ms"' 2
+
+# The longest sound, with the most notes: as many syllables, and as one slur whose numbers have no
+# small common denominator.
+printf 'tempo: 60\ntune: C B6\n|: la(.01794) la(.01794) :|x50000\n' > tuned.song
+{ printf 'tempo: 60\nla(1794)\ntune: C(1/1000000)'; seq -f '~D(1/%.0f)' 1000001 1099999 | tr -d '\n'
+} > slur.song
+
+for song in tuned slur; do
+  "$PROGRAM" $song.song --cues -o $song.cues 2> /dev/null
+  expect_count $song.cues '^    .*[46]$' 100000
+  "$PROGRAM" $song.song --wav -o $song.wav 2> /dev/null
+  [ "$(wc -c < $song.wav)" -eq $((44 + 2 * 22050 * 1800)) ]
+  "$PROGRAM" $song.song --sound 2> /dev/null | grep '^<audio' | cut -d , -f 2 | cut -d '"' -f 1 \
+    | base64 -d | cmp - $song.wav
+  rm $song.wav
+done
+
+# A repeated slur is refused before it's copied.
+sed 's/^la(1794)$/|: & :|x100000/' slur.song > runaway.song
+"$PROGRAM" runaway.song 2> runaway.err || true
+expect_count runaway.err 'more than 100000 notes' 1
