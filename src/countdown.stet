@@ -51,6 +51,7 @@ pub fn countdowns(syllables: [Syllable]) -> List<Countdown> {
   proved require timeline.in_order(syllables)
   claim counts_in(result, syllables)
   claim keep_to_silence(result, syllables)
+  claim every countdown in result { countdown.step >= 400 }
 
   var found = List<Countdown>()
   for at, syllable in syllables {

@@ -25,6 +25,8 @@ pub type Show {
   claim every syllable in @syllables { timeline.is_filled(syllable) }
   claim countdown.counts_in(@countdowns, @syllables)
   claim countdown.keep_to_silence(@countdowns, @syllables)
+  // Each count has time for its sound.
+  claim every count_in in @countdowns { count_in.step >= 400 }
   claim lines.covers(@lines, @syllables.size) and @showings.size == @lines.size
   // No line breaks inside a word.
   claim every line in @lines { lines.can_break_before(@syllables, line.end) }

@@ -25,16 +25,32 @@ pub fn ends(pitches: [Share], length: Int) -> List<Int> {
   claim pitches.is_empty() or result.last() == length
 
   var whole: i128 = 0
-  for share in pitches { whole += steps(share) }
+  for at, share in pitches {
+    invariant whole == pitches[..at].sum(earlier => steps_of(earlier))
+
+    whole += steps(share)
+  }
 
   var found = List<Int>(), so_far: i128 = 0
-  for share in pitches {
+  for at, share in pitches {
+    invariant so_far == pitches[..at].sum(earlier => steps_of(earlier)) and found.size == at
+    invariant every earlier, end in found {
+      end == taken_by(pitches, earlier + 1, length) and 0 <= end <= length
+    }
+
     so_far += steps(share)
-    end = i128(length).mul_div(so_far, whole, :half_up) else panic("a share is within the whole")
-    found.push(Int(end))
+    found.push(proportion(length, so_far, whole))
   }
 
   found
+}
+
+fn proportion(length: Int, part: i128, whole: i128) -> Int {
+  require length >= 0, 0 < part <= whole
+  claim result == (2 * length * part + whole) / (2 * whole)
+  claim 0 <= result <= length and (part < whole or result == length)
+
+  Int(i128(length).mul_div(part, whole, :half_up) else never)
 }
 
 fn steps(share: Share) -> i128 {

@@ -18,6 +18,11 @@ pub type Soundtrack {
 
 spec fn singing_ends(show: Show) -> Int { show.syllables.last()?.end else 0 }
 
+spec fn is_in_silence(tone: Tone, syllables: [Syllable]) -> Bool {
+  tone.start >= 0
+    and every syllable in syllables { syllable.end <= tone.start or tone.end <= syllable.start }
+}
+
 pub fn plan(show: Show) -> Soundtrack {
   claim succeeds
     == (show.syllables.any(syllable => syllable.tones.size > 0)
@@ -27,6 +32,11 @@ pub fn plan(show: Show) -> Soundtrack {
   }
 
   claim if succeeds { result.length == singing_ends(show) + 1000 }
+
+  // No count sounds before the animation starts, or while anything is being sung.
+  claim if succeeds {
+    every tone in result.counts { is_in_silence(tone, show.syllables) }
+  }
 
   if show.syllables.all(syllable => syllable.tones.is_empty()) {
     message =
@@ -47,6 +57,11 @@ pub fn plan(show: Show) -> Soundtrack {
 }
 
 fn count_tones(count_in: Countdown, syllables: [Syllable]) -> List<Tone> {
+  proved require count_in.step >= 400
+  claim every tone in result {
+    count_in.start <= tone.start and tone.end <= count_in.start + 3 * count_in.step
+  }
+
   coming = syllables[syllables.partition_point(syllable => syllable.start <= count_in.start)]
   first = coming.tones.first() else return []
   List.filled_by(countdown.counts, count => {

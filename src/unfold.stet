@@ -18,6 +18,8 @@ spec fn sung_part(song: Song, position: Int) -> [Note] {
 }
 
 spec fn with_end_marked(notes: [Note]) -> [Note] {
+  claim note_count(result) == note_count(notes)
+
   at = notes.find_last_where(note => note.lyric is not none) else return notes
   last = notes[at].lyric else return notes
   notes.with_item_at(at, Note { ..notes[at], lyric: Lyric { ..last, ending: :part } })
@@ -54,12 +56,15 @@ spec fn open_repeats(marks: [Mark], end: Int) -> [Int] {
 
 spec fn repeated(passage: [Note], times: Int) -> [Note] {
   claim result.size == passage.size * max(times, 0)
+  claim note_count(result) == note_count(passage) * max(times, 0)
 
   if times <= 0 { [] } else { repeated(passage, times - 1) + passage }
 }
 
 // A rest or a syllable counts as one note, but a slur as one for each of its pitches.
 spec fn note_count(notes: [Note]) -> Int {
+  claim result >= notes.size
+
   notes.sum(note => max(note.lyric?.pitches.size else 0, 1))
 }
 
@@ -72,6 +77,12 @@ pub fn unfold(song: Song, max_notes: Size = default_max_notes) -> List<Note> {
   var notes = List<Note>(), room = max_notes
   for at, position in song.order {
     invariant notes == song.order[..at].flat_map(earlier => sung_part(song, earlier))
+    invariant room == max_notes - note_count(notes)
+
+    // The parts that are still to come can only add to the count.
+    spec later = song.order[at + 1..].flat_map(next => sung_part(song, next))
+    prove as_sung(song) == notes + sung_part(song, position) + later
+    prove note_count(as_sung(song)) >= note_count(notes) + note_count(sung_part(song, position))
 
     var part = unfold_repeats(song.parts[position].marks, room) else {
       message = "the song unfolds to more than {max_notes} notes. If it should, raise --max-notes"
