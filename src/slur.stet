@@ -34,9 +34,6 @@ pub fn ends(pitches: [Share], length: Int) -> List<Int> {
   var found = List<Int>(), so_far: i128 = 0
   for at, share in pitches {
     invariant so_far == pitches[..at].sum(earlier => steps_of(earlier)) and found.size == at
-    invariant every earlier, end in found {
-      end == taken_by(pitches, earlier + 1, length) and 0 <= end <= length
-    }
 
     so_far += steps(share)
     found.push(proportion(length, so_far, whole))

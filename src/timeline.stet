@@ -27,10 +27,14 @@ pub spec fn in_order(syllables: [Syllable]) -> Bool {
 
 // A syllable's pitches start as it does and end as it does, with no gap or overlap between them.
 pub spec fn is_filled(syllable: Syllable) -> Bool {
-  every at, tone in syllable.tones {
+  fill(syllable.tones, syllable.start, syllable.end)
+}
+
+spec fn fill(tones: [Tone], start: Int, end: Int) -> Bool {
+  every at, tone in tones {
     tone.start < tone.end
-      and tone.start == (syllable.tones.get(at - 1)?.end else syllable.start)
-      and (at + 1 < syllable.tones.size or tone.end == syllable.end)
+      and tone.start == (tones.get(at - 1)?.end else start)
+      and (at + 1 < tones.size or tone.end == end)
   }
 }
 
@@ -85,6 +89,9 @@ pub fn time_notes(notes: [Note], intro: Size) -> List<Syllable> {
     // This is what keeps the syllables in order.
     invariant every syllable in syllables { syllable.end <= intro + elapsed / nanos_per_ms }
 
+    // Stating this makes the proof quicker.
+    invariant every syllable in syllables { is_filled(syllable) }
+
     began = elapsed
     elapsed = elapsed.checked_add(length_in_nanos(note)) else fail too_long(note)
     if note.lyric is some(lyric) {
@@ -137,6 +144,9 @@ fn time_pitches(pitches: [Share], intro: Size, began: Int, ended: Int) -> List<T
   require 0 <= began <= ended
   claim (result is not none) == has_room(pitches, ended - began)
   claim if result is some(timed) { keeps_tune(timed, pitches, intro, began, ended - began) }
+  claim if result is some(timed) {
+    fill(timed, intro + began / 1_000_000, intro + ended / 1_000_000)
+  }
 
   var tones = List<Tone>(), start = 0
   for at, end in slur.ends(pitches, ended - began) {
