@@ -68,7 +68,8 @@
   it doesn't silence a borrowed one.
 - A pitch that's shorter than a millisecond is refused at its syllable's line.
 - Every pitch fades in and out within its own time, even in a slur. So one that's shorter than
-  0.06 seconds is quieter than the rest, since it would click otherwise.
+  0.06 seconds is quieter than the rest, since it would click otherwise. Below about 0.02 seconds,
+  it's even quieter than a count.
 - The 30 minutes that a sound may last include the wait for the first note and the closing second.
 - With `--sound`, the picture follows the sound, so a media key pauses both. Where scripts don't
   run, as in an `<img>`, it plays at once and in silence, with no play sign.
