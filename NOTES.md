@@ -1,10 +1,10 @@
 # Notes
 
 ## Open questions
-- **Does the play sign show during a pause?** The ticket only asks for it at the start and after the
-  end. It's taken not to, since it would cover words that someone may have paused to read.
-- **What does a `tune:` above the first heading belong to?** It's taken to belong to the words above
-  that heading, and not to the whole song. With none there, it's refused as "for 0 syllables".
+- **Can a `~` hold a syllable over a borrowed rest or repeat sign?** It's taken not to, and is
+  refused. The syllable would have to break off or swallow the rest, or be partly repeated.
+- **Can the tempo change between a syllable and its `~`?** It's taken to, as it can inside a word.
+  Each `~` has the tempo that's written above it, and a part that borrows the hold takes its beats.
 
 ## Rules that must always hold
 1. The dot lands on every sung syllable exactly once, in order.
@@ -20,6 +20,8 @@
    repeat, verse and tempo change.
 10. A tune never adds or moves a landing, line, page or countdown.
 11. A song without `tune:` gives the same output as it did before there were tunes.
+12. The dot lands once on a held syllable, and never on a `~`.
+13. A song with no `~` among its words gives the same output as it did before there were holds.
 
 ## Other rules
 - A line is due 2 seconds before its first syllable, unless `--lead` says otherwise.
@@ -40,8 +42,11 @@
 - Pages turn a row at a time, from the top, up to 5 seconds ahead (or the lead, if that's longer).
 - A word that's too wide for the screen gets a line of its own, in smaller letters.
 - A borrowed rhythm doesn't bring its tempo. The syllables have to match its notes in number, and
-  one with its own length keeps that. A borrowed rest has the tempo of the syllable before it, or
-  else of the verse's first.
+  one with its own length keeps that. A borrowed rest has the tempo of the syllable or `~` before
+  it, or else of the verse's first syllable.
+- A held syllable is one note for `--max-notes` and the millisecond minimum, or with a tune, one for
+  each pitch. A borrower's own length replaces the whole hold, whose pitches keep their proportions.
+- A lone `«` belongs to the word after it, so it's refused just before a `~`.
 - A word can't run over a repeat sign, even a borrowed one, or past the end of its part.
 - Names and settings ignore case. A second `order:` adds to the first, and a second `title:`
   replaces it.
@@ -64,6 +69,8 @@
   pipe. A run that fails leaves the old output alone.
 - In a tune, a flat is a small `b`, a slur has no spaces in it, and a bar line has spaces around it.
   A repeat sign or a rest there is refused as a bad pitch. `Cb4` sounds as B3, and `B#4` as C5.
+- A `tune:` above the first heading belongs to the words above that heading, and not to the whole
+  song. With none there, it's refused as "for 0 syllables".
 - A tune is checked even if its part isn't sung. An empty `tune:` counts as a tune of no pitches, so
   it doesn't silence a borrowed one.
 - A pitch that's shorter than a millisecond is refused at its syllable's line.
@@ -73,3 +80,4 @@
 - The 30 minutes that a sound may last include the wait for the first note and the closing second.
 - With `--sound`, the picture follows the sound, so a media key pauses both. Where scripts don't
   run, as in an `<img>`, it plays at once and in silence, with no play sign.
+- The play sign doesn't show during a pause, since it would cover words.
