@@ -37,35 +37,47 @@ pub fn Draft.add_tune(edit self, take more: List<List<Share>>, source_line: Int)
 
 pub fn Draft.add_line(edit self, line: [Token], tempo: Fraction, source_line: Int) {
   for token in line {
-    timed: List<Token> = if edit @rhythm is some(rhythm) {
-      fit(token, edit rhythm)
+    marks: List<Mark> = if edit @rhythm is some(rhythm) {
+      fit(token, tempo, source_line, edit rhythm)
     } else {
-      [token]
+      [as_typed(token, tempo, source_line)]
     }
 
-    for next in timed { @add_token(next, tempo, source_line) }
+    for mark in take marks { @add_mark(mark, source_line) }
   }
 
   @end_typed_line()
 }
 
+fn as_typed(token: Token, tempo: Fraction, source_line: Int) -> Mark {
+  match token {
+    :syllable(lyric, beats) => :note(Note { lyric, beats: beats else one_beat, tempo, source_line })
+    :rest(beats) => :note(Note { lyric: none, beats: beats else one_beat, tempo, source_line })
+    :repeat_start => :repeat_start
+    :repeat_end(times) => :repeat_end(times)
+  }
+}
+
 // Gives a syllable the length and the pitches of the rhythm's next sung note, and the rests and
 // signs around that.
-fn fit(token: Token, edit rhythm: List<Mark>) -> List<Token> {
+fn fit(token: Token, tempo: Fraction, source_line: Int, edit rhythm: List<Mark>) -> List<Mark> {
   :syllable(lyric, own_beats) = token else fail Mistake {
     message: "this part's rests and repeats come with its rhythm, so leave them out",
   }
 
-  var timed = List<Token>(), is_placed = false
+  var marks = List<Mark>(), is_placed = false
   while rhythm.last() is some(mark) and not (is_placed and is_sung(mark)) {
-    timed.push(match mark {
-      :note(note) if note.lyric is some(lent) => {
-        :syllable(Lyric { ..lyric, pitches: lent.pitches }, own_beats else note.beats)
+    if mark is :note(lent) {
+      var note = Note { lyric: none, beats: lent.beats, tempo, source_line }
+      if lent.lyric is some(sung) {
+        note.lyric = Lyric { ..lyric, pitches: sung.pitches }
+        note.beats = own_beats else lent.beats
       }
-      :note(note) => :rest(note.beats)
-      :repeat_start => :repeat_start
-      :repeat_end(times) => :repeat_end(times)
-    })
+
+      marks.push(:note(note))
+    } else {
+      marks.push(mark)
+    }
 
     if is_placed and lyric.ending == :mid_word and mark is not :note(_) {
       word = "the word that stops at \"{lyric.lettering.text}\""
@@ -80,7 +92,7 @@ fn fit(token: Token, edit rhythm: List<Mark>) -> List<Token> {
     fail Mistake { message: "the rhythm has no note left for \"{lyric.lettering.text}\"" }
   }
 
-  timed
+  marks
 }
 
 fn is_sung(mark: Mark) -> Bool { mark is :note(note) and note.lyric is not none }
@@ -125,14 +137,11 @@ fn Draft.with_own_tune(self) -> List<Mark> {
   marks
 }
 
-fn Draft.add_token(edit self, token: Token, tempo: Fraction, source_line: Int) {
-  match token {
-    :syllable(lyric, beats) => {
-      @last_syllable = @marks.size
-      @marks.push(:note(Note { lyric, beats: beats else one_beat, tempo, source_line }))
-    }
-    :rest(beats) => {
-      @marks.push(:note(Note { lyric: none, beats: beats else one_beat, tempo, source_line }))
+fn Draft.add_mark(edit self, take mark: Mark, source_line: Int) {
+  match mark {
+    :note(_) => {
+      if is_sung(mark) { @last_syllable = @marks.size }
+      @marks.push(mark)
     }
     :repeat_start => {
       @open_repeats.push(source_line)
