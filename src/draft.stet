@@ -1,5 +1,6 @@
 // Builds a verse or a chorus from its tokens, and checks that its words and repeats are complete.
 import ./fraction { Fraction }
+import ./hold
 import ./problem { Problem }
 import ./song { Excerpt, Lyric, Mark, Note, Part, Share }
 import ./tokens { Mistake, Token }
@@ -37,13 +38,11 @@ pub fn Draft.add_tune(edit self, take more: List<List<Share>>, source_line: Int)
 
 pub fn Draft.add_line(edit self, line: [Token], tempo: Fraction, source_line: Int) {
   for token in line {
-    marks: List<Mark> = if edit @rhythm is some(rhythm) {
-      fit(token, tempo, source_line, edit rhythm)
+    if @rhythm is none {
+      @add_mark(as_typed(token, tempo, source_line), source_line)
     } else {
-      [as_typed(token, tempo, source_line)]
+      @fit(token, tempo, source_line)
     }
-
-    for mark in take marks { @add_mark(mark, source_line) }
   }
 
   @end_typed_line()
@@ -52,47 +51,65 @@ pub fn Draft.add_line(edit self, line: [Token], tempo: Fraction, source_line: In
 fn as_typed(token: Token, tempo: Fraction, source_line: Int) -> Mark {
   match token {
     :syllable(lyric, beats) => :note(Note { lyric, beats: beats else one_beat, tempo, source_line })
+    :hold => fail Mistake { message: "\"~\" only holds a syllable in a part with \"rhythm:\"" }
     :rest(beats) => :note(Note { lyric: none, beats: beats else one_beat, tempo, source_line })
     :repeat_start => :repeat_start
     :repeat_end(times) => :repeat_end(times)
   }
 }
 
-// Gives a syllable the length and the pitches of the rhythm's next sung note, and the rests and
-// signs around that.
-fn fit(token: Token, tempo: Fraction, source_line: Int, edit rhythm: List<Mark>) -> List<Mark> {
-  :syllable(lyric, own_beats) = token else fail Mistake {
-    message: "this part's rests and repeats come with its rhythm, so leave them out",
+// Gives a syllable or a ~ the length and the pitches of the rhythm's next sung note, and the rests
+// and signs around that.
+fn Draft.fit(edit self, token: Token, tempo: Fraction, source_line: Int) {
+  match token {
+    :syllable(lyric, own_beats) => {
+      @borrow_rests_and_signs(tempo, source_line)
+      lent = @next_note_for(lyric.lettering.text)
+      @add_mark(:note(hold.borrow_note(lent, lyric, own_beats, tempo, source_line)), source_line)
+    }
+    :hold => @hold_syllable(tempo)
+    :rest(_) | :repeat_start | :repeat_end(_) => fail Mistake {
+      message: "this part's rests and repeats come with its rhythm, so leave them out",
+    }
   }
 
-  var marks = List<Mark>(), is_placed = false
-  while rhythm.last() is some(mark) and not (is_placed and is_sung(mark)) {
-    if mark is :note(lent) {
-      var note = Note { lyric: none, beats: lent.beats, tempo, source_line }
-      if lent.lyric is some(sung) {
-        note.lyric = Lyric { ..lyric, pitches: sung.pitches }
-        note.beats = own_beats else lent.beats
-      }
+  @borrow_rests_and_signs(tempo, source_line)
+}
 
-      marks.push(:note(note))
-    } else {
-      marks.push(mark)
-    }
-
-    if is_placed and lyric.ending == :mid_word and mark is not :note(_) {
-      word = "the word that stops at \"{lyric.lettering.text}\""
+// Adds all that comes before the rhythm's next sung note.
+fn Draft.borrow_rests_and_signs(edit self, tempo: Fraction, source_line: Int) {
+  while @next_unsung_mark() is some(mark) {
+    if mark is :note(rest) {
+      @add_mark(:note(Note { ..rest, tempo, source_line }), source_line)
+    } else if @unfinished_word() is some(stop) {
+      word = "the word that stops at \"{stop.text}\""
       fail Mistake { message: "{word} has to end before the repeat sign in its rhythm" }
+    } else {
+      @add_mark(mark, source_line)
     }
+  }
+}
 
-    if is_sung(mark) { is_placed = true }
-    _ = rhythm.pop()
+fn Draft.next_unsung_mark(edit self) -> Mark? {
+  edit rhythm = @rhythm else return none
+  if is_sung(try rhythm.last()) { none } else { rhythm.pop() }
+}
+
+fn Draft.next_note_for(edit self, typed: Str) -> Note {
+  if edit @rhythm is some(rhythm) and rhythm.pop() is some(:note(lent)) { return lent }
+  fail Mistake { message: "the rhythm has no note left for \"{typed}\"" }
+}
+
+fn Draft.hold_syllable(edit self, tempo: Fraction) {
+  at = @last_syllable else fail Mistake { message: "\"~\" has no syllable before it to hold" }
+  lent = @next_note_for("~")
+  if @marks.get(at + 1) is some(between) {
+    obstacle = if between is :note(_) { "rest" } else { "repeat sign" }
+    fail Mistake { message: "\"~\" can't hold a syllable over the {obstacle} in its rhythm" }
   }
 
-  if not is_placed {
-    fail Mistake { message: "the rhythm has no note left for \"{lyric.lettering.text}\"" }
-  }
-
-  marks
+  :note(note) = edit @marks[at] else panic("a syllable is a note")
+  hold.extend(edit note, lent, tempo)
 }
 
 fn is_sung(mark: Mark) -> Bool { mark is :note(note) and note.lyric is not none }
@@ -175,15 +192,18 @@ fn Draft.end_typed_line(edit self) {
   }
 }
 
-pub fn Draft.is_mid_word(self) -> Bool {
-  at = @last_syllable else return false
-  @marks[at] is :note(note) and note.lyric?.ending == :mid_word
+pub fn Draft.is_mid_word(self) -> Bool { @unfinished_word() is not none }
+
+// The last syllable, if its word goes on.
+fn Draft.unfinished_word(self) -> Excerpt? {
+  :note(note) = @marks[try @last_syllable] else return none
+  lyric = try note.lyric
+  if lyric.ending != :mid_word { return none }
+  Excerpt { text: lyric.lettering.text, source_line: note.source_line }
 }
 
 fn Draft.check_word_is_finished(self) {
-  at = @last_syllable else return
-  if @marks[at] is :note(note) and note.lyric is some(lyric) and lyric.ending == :mid_word {
-    message = "the word that stops at \"{lyric.lettering.text}\" isn't finished"
-    fail Problem { source_line: note.source_line, message }
-  }
+  stop = @unfinished_word() else return
+  message = "the word that stops at \"{stop.text}\" isn't finished"
+  fail Problem { source_line: stop.source_line, message }
 }

@@ -3,6 +3,12 @@
 pub type Term = Int where 1 <= it < 1 << 32  // Products of these fit in an i128.
 pub data Fraction { top: Term, bottom: Term = 1 }
 
+// A number in steps of 2^-64. Many fractions may have no common denominator that fits in a Term,
+// so they're added up in these.
+pub type Steps = i128 where it > 0
+
+pub fn Fraction.steps(self) -> Steps { i128(@top) * (1 << 32) * (1 << 32) / @bottom }
+
 // Reads a number above zero, written as 2, 1.5 or 3/4.
 pub fn parse(text: Str) -> Fraction? {
   if text.cut('/') is (top, some(bottom)) {

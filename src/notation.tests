@@ -168,3 +168,23 @@ test "a bad pitch is refused at its own line" {
   expect complaint("tempo: 60\ntune: C\ntune: H4\nHush now")
     == "line 3: \"H4\" isn't a pitch, which looks like G, F# or Bb3, in an octave from 2 to 6"
 }
+
+test "a ~ that can't be held is refused at its line" {
+  over = "\"~\" can't hold a syllable over the"
+  (rhythm, words, message) = each(
+    (each("a b", "_ |: a b :|"), "\n~ la", "\"~\" has no syllable before it to hold"),
+    (each("a b", "a b _", "|: a b :|"), "la ~\n~", "the rhythm has no note left for \"~\""),
+    ("a b _ c d", "{each("la", "la-")} ~\n~ la", "{over} rest in its rhythm"),
+    (each("a |: b :|", "|: a :| b"), "la\n~", "{over} repeat sign in its rhythm"),
+    ("a b c", "{each("la", "la-")}\n~ ! la", "\"!\" goes before the \"~\""),
+    ("a b c", "la\n« ~ la", "a \"~\" can't come between \"«\" and its word"),
+  )
+  expect complaint("tempo: 90\n[a]\n{rhythm}\n[b]\nrhythm: a\n{words}") == "line 7: {message}"
+}
+
+test "a ~ doesn't finish a word" {
+  expect complaint("tempo: 90\n[a]\na b\n[b]\nrhythm: a\nba- ~")
+    == "line 6: the word that stops at \"ba\" isn't finished"
+  expect complaint("tempo: 90\n[a]\n|: a b :| c\n[b]\nrhythm: a\nba- ~ by")
+    == "line 6: the word that stops at \"ba\" has to end before the repeat sign in its rhythm"
+}

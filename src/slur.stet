@@ -5,7 +5,12 @@
 // syllable come out even.
 import ./song { Share }
 
-spec fn steps_of(share: Share) -> Int { share.weight.top * (1 << 64) / share.weight.bottom }
+spec fn steps_of(share: Share) -> Int {
+  match share.weight {
+    :number(number) => number.top * (1 << 64) / number.bottom
+    :length(length) => length.minutes
+  }
+}
 
 // How much of `length` the first `count` pitches take.
 pub spec fn taken_by(pitches: [Share], count: Int, length: Int) -> Int {
@@ -53,5 +58,8 @@ fn proportion(length: Int, part: i128, whole: i128) -> Int {
 fn steps(share: Share) -> i128 {
   claim result == steps_of(share) and result > 0
 
-  i128(share.weight.top) * (1 << 32) * (1 << 32) / share.weight.bottom
+  match share.weight {
+    :number(number) => number.steps()
+    :length(length) => length.minutes
+  }
 }

@@ -1,19 +1,31 @@
 // A song as it's written down.
 import ./font { Lettering }
-import ./fraction { Fraction }
+import ./fraction { Fraction, Steps }
 import ./pitch { Pitch }
 
 // What comes after a syllable.
 pub type Ending = mid_word | word | typed_line | part
 
+// The tempo may change during a hold. So it's timed by its minutes, but lends only its beats.
+pub data Length { beats: Steps, minutes: Steps }
+
+// All of a slur's pitches have a number from the tune, or else the length that each has in a hold.
+pub type Weight = number(Fraction) | length(Length)
+
 // A syllable's pitches share its length, in proportion to their weights.
-pub data Share { pitch: Pitch, weight: Fraction }
+pub data Share { pitch: Pitch, weight: Weight }
 
 // It has no pitches if its part has no tune, and several if it's slurred.
 pub data Lyric { lettering: Lettering, ending: Ending, pitches: List<Share> = [] }
 
 // A note with no lyric is a rest. The tempo is in beats per minute.
-pub data Note { lyric: Lyric?, beats: Fraction, tempo: Fraction, source_line: Int }
+pub data Note {
+  lyric: Lyric?,
+  beats: Fraction,
+  tempo: Fraction,
+  source_line: Int,
+  hold: Length? = none,  // what all of a syllable's ~ add to it
+}
 
 pub type Times = Int where it >= 2
 pub type Mark = note(Note) | repeat_start | repeat_end(Times)

@@ -45,7 +45,12 @@ const nanos_per_minute = 60_000_000_000
 spec fn nanos_of(note: Note) -> Int {
   (60 * 1_000_000_000 * note.beats.top * note.tempo.bottom).ceil_div(
     note.beats.bottom * note.tempo.top
-  )
+  ) + nanos_held(note)
+}
+
+spec fn nanos_held(note: Note) -> Int {
+  held = note.hold else return 0
+  (60 * 1_000_000_000 * Int(held.minutes)).ceil_div(1 << 64)
 }
 
 spec fn sung_count(notes: [Note]) -> Int { notes.count(note => note.lyric is not none) }
@@ -169,9 +174,16 @@ fn length_in_nanos(note: Note) -> Int {
 
   top = i128(nanos_per_minute) * note.beats.top * note.tempo.bottom
   bottom = i128(note.beats.bottom) * note.tempo.top
-  nanos = Int.of((top + bottom - 1) / bottom) else fail too_long(note)
+  nanos = Int.of((top + bottom - 1) / bottom + hold_in_nanos(note)) else fail too_long(note)
   if nanos < nanos_per_ms { fail too_short(note) }
   nanos
+}
+
+fn hold_in_nanos(note: Note) -> i128 {
+  claim result == nanos_held(note)
+
+  held = note.hold else return 0
+  held.minutes.mul_div(nanos_per_minute, i128(1) << 64, :ceiling) else never
 }
 
 fn too_short(note: Note) -> Problem {

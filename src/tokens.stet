@@ -1,4 +1,4 @@
-// Splits one line of a song's words into syllables, rests and repeat signs.
+// Splits one line of a song's words into syllables, holds, rests and repeat signs.
 import unicode
 import ./font { Lettering }
 import ./fraction { Fraction }
@@ -6,6 +6,7 @@ import ./song { Lyric, Times }
 
 pub type Token =
   | syllable(lyric: Lyric, beats: Fraction?)
+  | hold
   | rest(beats: Fraction?)
   | repeat_start
   | repeat_end(Times)
@@ -21,6 +22,8 @@ pub fn read_line(line: Str, starts_mid_word: Bool = false) -> List<Token> {
   for at, word in words {
     if word == "|" {
       continue  // Bar lines only help the typist to count.
+    } else if word.has('~') {
+      tokens.push(read_hold(word, opening, words.get(at + 1)))
     } else if word == "|:" {
       tokens.push(:repeat_start)
     } else if word.starts_with(":|") {
@@ -57,6 +60,25 @@ fn is_sign(word: Str) -> Bool { word.starts_with("_") or word.has('|') }
 
 fn is_closing(word: Str) -> Bool {
   word.chars.all(c => c is '.' | ',' | ';' | ':' | '!' | '?' | '…' | '—' | '–' | '»')
+}
+
+// `opening` holds any lone « that's waiting for its word.
+fn read_hold(word: Str, opening: Str, next: Str?) -> Token {
+  if word != "~" {
+    fail Mistake {
+      message: "the ~ in \"{word}\" has to stand alone, after its syllable's length and punctuation",
+    }
+  }
+
+  if not opening.is_empty() {
+    fail Mistake { message: "a \"~\" can't come between \"«\" and its word" }
+  }
+
+  if next is some(mark) and is_closing(mark) {
+    fail Mistake { message: "\"{mark}\" goes before the \"~\"" }
+  }
+
+  :hold
 }
 
 fn read_repeat_end(word: Str) -> Token {

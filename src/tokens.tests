@@ -4,6 +4,7 @@ fn summary(line: Str) -> Text {
   read_line(line)
     .map(token => match token {
       :syllable(lyric, beats) => "{lyric.lettering.text}{length(beats)} {lyric.ending}"
+      :hold => "hold"
       :rest(beats) => "rest{length(beats)}"
       :repeat_start => "start"
       :repeat_end(times) => "{times} times"
@@ -126,4 +127,13 @@ test "any number that's typed as a word gets the advice to spell it out" {
   word = "{number}{each("", "(2)")}{each("", ",", "!”", "--horse")}"
   expect complaint(word)
     == "\"{word}\" has a syllable with no letters. To sing a number, spell it out"
+}
+
+expect summary("hea- ~ | ~ ven ! ~ « la") == "hea mid_word; hold; hold; ven ! word; hold; « la word"
+
+test "a ~ with anything attached is refused, and quoted" {
+  attached = each("(2)", "la", "la-", "~", "_", "|", ":|", "{each(samples.punctuation)}")
+  word = each("~{attached}", "{attached}~")
+  expect complaint("la {word} la")
+    == "the ~ in \"{word}\" has to stand alone, after its syllable's length and punctuation"
 }

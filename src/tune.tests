@@ -4,7 +4,7 @@ fn as_read(text: Str) -> Text {
 }
 
 fn spelled(share: Share) -> Text {
-  Fraction { top, bottom } = share.weight
+  :number(Fraction { top, bottom }) = share.weight else panic("a tune has only numbers")
   if top == bottom { "{share.pitch}" } else { "{share.pitch}({top}/{bottom})" }
 }
 

@@ -28,6 +28,8 @@ test "each pitch of a slur counts as a note" {
     ("tune: C~D~E F\na _ b", 5),
     ("tune: C~D E~F~G\n|: a |: b :| :|x3", 24),
     ("order: one, two, one\n[one]\ntune: C~D\na\n[two]\nrhythm: one\nb", 6),
+    ("order: two\n[one]\ntune: C~D D\na b\n[two]\nrhythm: one\nc ~", 3),
+    ("order: two\n[one]\na b\n[two]\nrhythm: one\nc ~", 1),
   )
   expect sung(words, max_notes: count) == sung(words)
   expect sung(words, max_notes: count - 1) fails Problem {
