@@ -649,6 +649,20 @@ test "the SVG keeps every rule when verses share a long rhythm" (
   expect_every_rule(Score(steps, order: [3, 2]), rows: 2, lead: 2)
 }
 
+// Holds are rare in the tests above, and a hold that's lent on is rarer still.
+test "the SVG keeps every rule when verses hold syllables, and lend them on" (
+  tune: List<Step>,
+  verses: [FewSteps; 3],
+) with scenarios {
+  var steps = [Step.word(:long, :dotted)] + tune.filter(stays_in_part)
+  for lender, verse in verses {
+    steps.push(:new_verse(lender))
+    for step in verse.filter(stays_in_part) { steps.extend([step, :hold]) }
+  }
+
+  expect_every_rule(Score(steps, order: [1, 2, 3]), rows: 2, lead: 2)
+}
+
 fn stays_in_part(step: Step) -> Bool { step is not :new_part | :new_verse(_) }
 
 fn expect_every_rule(score: Score, rows: screen.Rows, lead: LeadSeconds) {

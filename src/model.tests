@@ -52,6 +52,8 @@ pub type Order = List<Pick> where it.size <= 4
 pub type Step =
   | word(Word, Length)
   | word_with_rests(Word, Length)
+  | word_with_holds(Word, Length)
+  | hold
   | rest(Length)
   | tempo(Tempo)
   | new_line
@@ -76,29 +78,31 @@ pub data Sung {
 // Every length at every tempo is a whole number of these.
 const ticks_per_ms = 1680
 
-// A note with no text is a rest. `signs` counts the repeat signs before it in its part.
+// A note with no text is a rest or a ~. `signs` counts the repeat signs before it in its part.
 type Note {
   text: Text?,
   ends_word: Bool,
-  length: Length,
+  twelfths: Int,
   tempo: Tempo,
   signs: Int,
   source_line: Int,
   label: Text? = none,  // its word, if that starts a line and has a colon after it
   slur: Slur? = none,
+  is_hold: Bool = false,
 }
 
-fn Note.ticks(self) -> Int {
-  60_000 * ticks_per_ms * @length.twelfths / (12 * @tempo.per_minute)
-}
+fn Note.ticks(self) -> Int { 60_000 * ticks_per_ms * @twelfths / (12 * @tempo.per_minute) }
 
-fn Note.tones(self, start_ticks: Int) -> List<Tone> {
+// A slur goes on through each ~ that has no pitch of its own.
+fn Note.tones(self, start_ticks: Int, later: [Note]) -> List<Tone> {
   slur = @slur else return []
+  end = later.find_where(note => not note.is_hold or note.slur is not none) else later.size
+  ticks = @ticks() + later[..end].sum(note => note.ticks())
   var tones = List<Tone>(), now = 12 * start_ticks
   for share in slur.sung.split(',') {
     [pitch, twelfths] = share.words().list() else panic("a share has two words")
     start = now / (12 * ticks_per_ms)
-    now += @ticks() * (twelfths.to_int() else panic("a bad number"))
+    now += ticks * (twelfths.to_int() else panic("a bad number"))
     tones.push(Tone { pitch, start, end: now / (12 * ticks_per_ms) })
   }
 
@@ -140,13 +144,15 @@ pub fn Score.new(steps: [Step], order: [Pick]) -> Score {
 
 fn Score.follow(edit self, step: Step) {
   match step {
-    :word(word, length) | :word_with_rests(word, length) => {
+    :word(word, length) | :word_with_rests(word, length) | :word_with_holds(word, length) => {
       syllables = word.syllables.split('-').list()
       for at, syllable in syllables {
         @add_syllable(syllable, at + 1 == syllables.size, length)
         if step is :word_with_rests(_, _) { @follow(:rest(length)) }
+        if step is :word_with_holds(_, _) { @hold() }
       }
     }
+    :hold => @hold()
     :rest(_) | :repeat_start if @blanks is not none => {}  // A verse borrows these.
     :rest(length) => {
       @text.add(" _{length.written} ")
@@ -189,7 +195,7 @@ fn Score.note(self, take text: Text?, ends_word: Bool, length: Length) -> Note {
   Note {
     text,
     ends_word,
-    length,
+    twelfths: length.twelfths,
     tempo: @tempo,
     signs: @current.signs,
     source_line: @source_line(),
@@ -212,9 +218,15 @@ fn Score.add_sign(edit self, sign: Str) {
   @current.signs += 1
 }
 
-fn Score.write_syllable(edit self, syllable: Str, ends_word: Bool, length: Length) -> Note {
+fn Score.write_syllable(
+  edit self,
+  syllable: Str,
+  ends_word: Bool,
+  length: Length,
+  written: Str,
+) -> Note {
   (before, after) = syllable.cut('*')
-  typed = before + length.written + (after else "")
+  typed = before + written + (after else "")
   var note = @note(syllable.replace("*", ""), ends_word, length)
   if @text.ends_with("\n") and typed.cut(':') is (word, some(_)) and not word.has('(') {
     note.label = word.trim()
@@ -226,7 +238,7 @@ fn Score.write_syllable(edit self, syllable: Str, ends_word: Bool, length: Lengt
 
 fn Score.add_syllable(edit self, syllable: Str, ends_word: Bool, length: Length) {
   if @blanks is none {
-    note = @write_syllable(syllable, ends_word, length)
+    note = @write_syllable(syllable, ends_word, length, length.written)
     @current.add(note)
   } else {
     @fill_blank(syllable, ends_word, length)
@@ -250,12 +262,25 @@ fn Score.fill_blank(edit self, syllable: Str, ends_word: Bool, length: Length) {
   next = blanks.first() else @current.notes.size
   borrowed = @current.notes[at]
   is_cut_short = @current.notes.get(next)?.signs != borrowed.signs
-  typed = @write_syllable(syllable, ends_word or is_cut_short, length)
+
+  // A length for a note that was held covers all of its ~. It's always double what was lent, so
+  // that each pitch still lasts a whole number of ticks.
+  later = @current.notes[at + 1..]
+  end = at + 1 + (later.find_where(note => not note.is_hold) else later.size)
+  var written: Text = length.written
+  if length != :plain and end > at + 1 {
+    for edit note in @current.notes[at..end] { note.twelfths *= 2 }
+    written = "({@current.notes[at..end].sum(note => note.twelfths)}/12)"
+  } else if length != :plain {
+    @current.notes[at].twelfths = length.twelfths
+  }
+
+  typed = @write_syllable(syllable, ends_word or is_cut_short, length, written)
 
   edit notes = @current.notes
   notes[at] = Note {
     ..typed,
-    length: if length == :plain { borrowed.length } else { length },
+    twelfths: notes[at].twelfths,
     signs: borrowed.signs,
     slur: borrowed.slur,
   }
@@ -263,6 +288,22 @@ fn Score.fill_blank(edit self, syllable: Str, ends_word: Bool, length: Length) {
   // A borrowed rest has the tempo of the syllable before it, or else of the verse's first.
   first = if notes[..at].all(note => note.text is none) { 0 } else { at }
   for edit note in notes[first..next] { note.tempo = @tempo }
+}
+
+// Types a ~ if the next blank comes straight after a syllable, and its word can still be finished.
+fn Score.hold(edit self) {
+  edit blanks = @blanks else return
+  at = blanks.first() else return
+  edit notes = @current.notes
+  next = blanks.get(1) else notes.size
+  held = notes[..at].last_where(note => not note.is_hold) else return
+  if held.text is none or held.signs != notes[at].signs { return }
+  if not held.ends_word and notes.get(next)?.signs != held.signs { return }
+
+  _ = blanks.remove(0)
+  @text.add(" ~ ")
+  notes[at] = Note { ..notes[at], text: none, label: none, is_hold: true }
+  for edit note in notes[at..next] { note.tempo = @tempo }
 }
 
 // Closes what's open, and adds the words that the part can't do without.
@@ -280,6 +321,7 @@ fn Score.finish_part(edit self) {
 fn Score.write_tune(edit self) {
   var written = 0
   for edit note in @current.notes {
+    if note.is_hold { note.slur = none }
     if note.text is none { continue }
     slur = @motif[written % @motif.size]
     note.slur = slur
@@ -294,10 +336,14 @@ pub fn Score.sung(self, intro: Int) -> List<Sung> {
     for at in @finished[position].route {
       note = @finished[position].notes[at]
       start = now / ticks_per_ms
-      tones = note.tones(now)
+      tones = note.tones(now, @finished[position].notes[at + 1..])
       now += note.ticks()
-      if note.text is some(text) {
-        end = now / ticks_per_ms
+      end = now / ticks_per_ms
+      if note.is_hold {
+        edit held = sung.last() else panic("a ~ follows a syllable")
+        held.end = end
+        held.tones.append(tones)
+      } else if note.text is some(text) {
         sung.push(Sung {
           text,
           ends_word: note.ends_word,
