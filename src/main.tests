@@ -508,6 +508,7 @@ test "a song that can't be sounded is refused, with no warnings and no output" w
   (words, message) = each(
     ("Hush now\n", no_tune),
     ("Hush: now", no_tune),
+    ("_", "the song has nothing to sing"),
     ("tune: A E\nHush: now(1794)", "the sound would last over 30 minutes"),
   )
   with_tool(() => {

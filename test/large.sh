@@ -55,3 +55,23 @@ done
 sed 's/^la(1794)$/|: & :|x100000/' slur.song > runaway.song
 "$PROGRAM" runaway.song 2> runaway.err || true
 expect_count runaway.err 'more than 100000 notes' 1
+
+# The longest hold, over lengths with no small common denominator, keeps each pitch on time, even
+# when it's lent on.
+{ printf 'tempo: 6\n[a]\n'; seq -f 'la(1790/%.0f)' 1000001 1100000; } > lender.song
+{ printf '[b]\nrhythm: a\nlo\n'; yes '~' | head -n 99999; } > holder.song
+{ cat lender.song; yes 'tune: C' | head -n 100000; cat holder.song; printf '[c]\nrhythm: b\nlu\n'
+} > hold.song
+
+awk 'BEGIN { for (n = 1000001; n <= 1100000; n++) { print 5000 + int(ms); ms += 17900000 / n } }' \
+  > hold.times
+
+for part in b c; do
+  { cat hold.song; echo "order: $part"; } | "$PROGRAM" --cues 2> /dev/null \
+    | awk -F '[ :.]+' '/^    .*C4$/ { print 60000 * $2 + 1000 * $3 + $4 }' | cmp - hold.times
+done
+
+# With no tune it's one note, however often it's repeated.
+{ sed '2a|:' lender.song; printf ':|x100000\norder: b\n'; cat holder.song; } \
+  | "$PROGRAM" --cues -o held.cues 2> /dev/null
+expect_count held.cues '^    ' 100000
