@@ -101,6 +101,17 @@ fn Draft.next_note_for(edit self, typed: Str) -> Note {
 }
 
 fn Draft.hold_syllable(edit self, tempo: Fraction) {
+  // A ~ gives the dot nothing more to land on, and the screen nothing more to show.
+  claim @marks.size == (old @marks).size
+  claim if succeeds {
+    every position, mark in @marks {
+      mark == (old @marks)[position]
+        or (mark is :note(longer)
+          and (old @marks)[position] is :note(shorter)
+          and hold.is_same_syllable(longer, shorter))
+    }
+  }
+
   at = @last_syllable else fail Mistake { message: "\"~\" has no syllable before it to hold" }
   lent = @next_note_for("~")
   if @marks.get(at + 1) is some(between) {

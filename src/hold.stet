@@ -1,7 +1,30 @@
 // Sings a syllable to a borrowed note, and holds it over further ones, which all become one note.
 import ./fraction { Fraction, Steps }
+import ./pitch { Pitch }
 import ./song { Length, Lyric, Note, Share }
 import ./tokens { Mistake }
+
+pub spec fn is_same_syllable(note: Note, other: Note) -> Bool {
+  note.lyric?.lettering == other.lyric?.lettering
+    and note.lyric?.ending == other.lyric?.ending
+    and note.beats == other.beats
+    and note.tempo == other.tempo
+}
+
+// These two are in steps of 2^-64.
+spec fn beats_in(note: Note) -> Int {
+  own = note.beats.top * (1 << 64) / note.beats.bottom
+  if note.hold is some(held) { own + Int(held.beats) } else { own }
+}
+
+spec fn minutes_held(note: Note) -> Int {
+  if note.hold is some(held) { Int(held.minutes) } else { 0 }
+}
+
+spec fn melody_of(note: Note) -> [Pitch] {
+  lyric = note.lyric else return []
+  lyric.pitches.map(share => share.pitch)
+}
 
 // A note that was held is lent whole, so `own_beats` replaces its hold too.
 pub fn borrow_note(
@@ -27,6 +50,16 @@ pub fn borrow_note(
 
 // Holds a syllable over `lent` too, which is sung at `tempo`.
 pub fn extend(edit note: Note, lent: Note, tempo: Fraction) {
+  // It's still the same syllable, and it's longer by just the lent note, at that tempo.
+  claim if succeeds { is_same_syllable(note, old note) }
+  claim if succeeds { beats_in(note) == beats_in(old note) + beats_in(lent) }
+  claim if succeeds {
+    minutes_held(note) == minutes_held(old note) + beats_in(lent) * tempo.bottom / tempo.top
+  }
+
+  // No pitch is lost or merged, even a repeated one.
+  claim if succeeds { melody_of(note) == melody_of(old note) + melody_of(lent) }
+
   edit lyric = note.lyric else panic("only a syllable is held")
   added = at_tempo(total_beats(lent), tempo)
   if edit note.hold is some(held) {
@@ -57,6 +90,8 @@ fn too_long() -> Mistake { Mistake { message: "the song would last for centuries
 
 // Weighs each pitch by its part of `length`, so that it keeps its time in a longer slur.
 fn spread(pitches: [Share], length: Length) -> List<Share> {
+  claim result.map(share => share.pitch) == pitches.map(share => share.pitch)
+
   var whole: i128 = 0
   for share in pitches { whole += written_weight(share) }
   pitches.map(share => {

@@ -97,6 +97,9 @@ pub fn time_notes(notes: [Note], intro: Size) -> List<Syllable> {
     // Stating this makes the proof quicker.
     invariant every syllable in syllables { is_filled(syllable) }
 
+    // The notes that are still to come can only add to the time.
+    prove elapsed + nanos_of(note) <= notes.sum(other => nanos_of(other))
+
     began = elapsed
     elapsed = elapsed.checked_add(length_in_nanos(note)) else fail too_long(note)
     if note.lyric is some(lyric) {
@@ -110,6 +113,8 @@ pub fn time_notes(notes: [Note], intro: Size) -> List<Syllable> {
         tones: time_pitches(lyric.pitches, intro, began, elapsed) else fail too_short(note),
       })
     }
+
+    prove is_timed(notes, at, intro, syllables)
   }
 
   syllables
@@ -171,6 +176,7 @@ fn time_pitches(pitches: [Share], intro: Size, began: Int, ended: Int) -> List<T
 // This rounds up, so that three triplets reach the next beat and don't stop just short of it.
 fn length_in_nanos(note: Note) -> Int {
   claim if succeeds { result == nanos_of(note) and result >= nanos_per_ms }
+  claim succeeds == (1_000_000 <= nanos_of(note) < 1 << 63)
 
   top = i128(nanos_per_minute) * note.beats.top * note.tempo.bottom
   bottom = i128(note.beats.bottom) * note.tempo.top
