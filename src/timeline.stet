@@ -89,6 +89,8 @@ pub fn time_notes(notes: [Note], intro: Size) -> List<Syllable> {
   for at, note in notes {
     invariant elapsed >= 0 and elapsed == notes[..at].sum(earlier => nanos_of(earlier))
     invariant syllables.size == sung_count(notes[..at])
+
+    // This is what keeps each syllable on its beat.
     invariant every earlier in 0..at { is_timed(notes, earlier, intro, syllables) }
 
     // This is what keeps the syllables in order.
