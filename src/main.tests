@@ -508,7 +508,6 @@ test "a song that can't be sounded is refused, with no warnings and no output" w
   (words, message) = each(
     ("Hush now\n", no_tune),
     ("Hush: now", no_tune),
-    ("_", "the song has nothing to sing"),
     ("tune: A E\nHush: now(1794)", "the sound would last over 30 minutes"),
   )
   with_tool(() => {
@@ -517,6 +516,13 @@ test "a song that can't be sounded is refused, with no warnings and no output" w
       == refusal(1, message)
     expect read_file("out") == "old"
     expect run_command("", input: "tempo: 60\n{words}").exit_code == 0
+  })
+}
+
+test "a song of rests has no sound either" with scenarios {
+  with_tool(() => {
+    expect run_command(each("--wav", "--sound"), input: "tempo: 60\n_")
+      == refusal(1, "the song has nothing to sing")
   })
 }
 
