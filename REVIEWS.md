@@ -87,3 +87,88 @@ program is right. This review changes the example to `Verse two:`, which is sung
   pipes that stall for 75 seconds, and each output fed back in.
 - In Chromium, each landing of four animations, accented letters, and `--sound` with a double click,
   its ending and a replay. I measured each pitch in a WAV of "Silent Night" with holds.
+
+## 2027-01-08, a second review, at a29195a
+
+This one looks where the first didn't, and mostly at the screen between landings. There's one bug in
+where the dot waits, and two small ones. The code is the same, so bugs 1 to 3 above are still open.
+
+### Bugs, worst first
+
+**1. During a rest between verses, the dot sits on the last word of the verse that's coming.** With
+no options, give it:
+
+    tempo: 60
+    [one]
+    Hush now, dear.
+    Close your eyes.
+    Stars are out.
+    Time to sleep. _(3)
+    [two]
+    Moon is high.
+    Winds are still.
+    Birds are home.
+    Say good night.
+
+SPEC.md has the dot on each syllable once, in order and on its beat. So after "sleep." it shouldn't
+settle on any word until "Moon", at 0:20. But from 0:17.6 to 0:18.8 the screen shows only the second
+verse, with the dot standing still on "night.", which isn't sung until 0:31. That points the singers
+to the end of the page just as they look for its start. Pause it at 18.5 s in Chromium to see.
+
+"Twinkle, Twinkle" does the same for 1.5 s, at `tempo: 72` with four lines to a verse and a bar's
+rest between. In generated songs, the dot waited over a later line at every number of rows.
+
+**2. The bar of an `ī` runs into a tall letter beside it.** Under `tempo: 60`, give it the Latvian
+`mī-ļā dī-ķis`. The letters should stand apart, since README.md says that most European accents are
+covered. The bar joins the `ļ` of "mīļā", and fuses the `d` and `ķ` of "dīķis" into one shape.
+
+**3. The sung word "tune" is refused when it's alone on a line before `:|`.**
+
+    tempo: 60
+    |: Hum a lit-tle
+    tune :|
+
+This should be sung twice, as it is with "song" for "tune", since NOTES.md says that the colon of
+`:|` isn't a line's first colon. The program exits with 1: `line 2: this repeat has no :| to end it`.
+
+**Another case of the first review's bug 1.** With `--rows 2`, this gives the row "you when you
+rise. Sleep,":
+
+    tempo: 100
+    Gol(2)-den slum(2)-bers kiss(2) your eyes(3),
+    Smiles(2) a-wake(2) you when(2) you rise(3).
+    Sleep(2), pret(.5)-ty(.5) wan(2)-tons, do(2) not cry(2),
+
+### For the owner to decide
+
+- **Should an opening "Oh," get a row to itself?** With the default four rows, "Home on the Range"
+  breaks as "Oh, / give me a home where the buffalo roam,", even with "home" held. This can also
+  cause the avoidable late line that README.md mentions. With `--rows 2` at `tempo: 90`, "bring back
+  my Bonnie to me." is shown only 0.666 s ahead, with a warning. "Oh, bring back / my Bonnie to me."
+  is in time.
+- **Should the dot land over a syllable's letters?** It lands on the middle of the syllable and its
+  lone marks. So in `I — we` and `là ! »` it misses the letters, and comes down by the `—` or the `!`.
+- **Should a misplaced sharp bring a warning?** At the end of a `tune:` line, `F4#` silently plays F
+  natural, and `F##` plays F sharp. That's the ticket's rule for comments, but it's a wrong note.
+- **Will a `--sound` SVG be pasted into a web page's own HTML?** There it takes over the page's
+  clicks and space bar. A click in a search box started the song, and typing "a b" gave "ab". It
+  plays as it should in an `<object>`.
+- **Should more letters be drawn?** The apostrophe `ʼ` (U+02BC), the Hawaiian `ʻ`, the German `‚`,
+  the Maltese `ħ` and the Vietnamese `ơ` are refused. The Czech and Slovak `ď`, `ť` and `ľ` get a
+  wedge on top, where print has an apostrophe beside them.
+
+### What I tried
+
+- The line breaks of 29 real songs, each at 1 to 6 rows, five tempos and three leads. Adding a row
+  never gave more late lines.
+- 2,000 medleys of those songs' lines, with each SVG read by an XML parser. Its lines' words and
+  times matched the cue sheet, and just the late ones were reported. Lines came up in order, and the
+  dot stayed on the screen.
+- In Chromium, page turns during a rest, lone marks, and accents beside other letters.
+- `--sound` with a tap, a reload, the Back button and a frozen tab, in an `<img>` and an `<object>`,
+  and its look in a tall frame. With the processor slowed six times, the two clocks stayed within
+  0.06 s through all of songs/twinkle.song.
+- No-break spaces in a tune, UTF-16, two songs joined into one file, and leads from none to
+  centuries. None panicked.
+- Six runs saving to one file at once, and saving to a named pipe, a 255-byte name and the song by
+  way of a descriptor. The song was never harmed, and the six runs left one whole file.
