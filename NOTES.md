@@ -1,10 +1,7 @@
 # Notes
 
 ## Open questions
-- **Can a `~` hold a syllable over a borrowed rest or repeat sign?** It's taken not to, and is
-  refused. The syllable would have to break off or swallow the rest, or be partly repeated.
-- **Can the tempo change between a syllable and its `~`?** It's taken to, as it can inside a word.
-  Each `~` has the tempo that's written above it, and a part that borrows the hold takes its beats.
+None.
 
 ## Rules that must always hold
 1. The dot lands on every sung syllable exactly once, in order.
@@ -46,6 +43,7 @@
   it, or else of the verse's first syllable.
 - A held syllable is one note for `--max-notes` and the millisecond minimum, or with a tune, one for
   each pitch. A borrower's own length replaces the whole hold, whose pitches keep their proportions.
+- Each `~` has the tempo that's written above it, and a part that borrows the hold takes its beats.
 - A lone `«` belongs to the word after it, so it's refused just before a `~`.
 - A word can't run over a repeat sign, even a borrowed one, or past the end of its part.
 - Names and settings ignore case. A second `order:` adds to the first, and a second `title:`
