@@ -55,3 +55,9 @@ spec fn starts_smoothly(hop: Hop, syllables: [Syllable]) -> Bool {
     hop.from is some(from) and from == hop.to - 1
   }
 }
+
+// By this time the dot has taken off from the syllable at this position, or has vanished there.
+pub spec fn has_left(route: [Hop], syllables: [Syllable], at: Int, time: Int) -> Bool {
+  if route.get(at + 1) is some(next) and next.from is not none { return next.takes_off <= time }
+  syllables.get(at) is some(syllable) and syllable.end + fade <= time
+}

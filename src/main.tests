@@ -745,6 +745,7 @@ fn expect_every_rule(score: Score, rows: screen.Rows, lead: LeadSeconds) {
     seen = viewer.watch(ran.stdout)
     expect_dot_on_every_beat(seen, sung)
     expect_dot_to_hop_between_beats(seen, sung)
+    expect_dot_on_no_other_line(seen)
     expect_lines_whole_and_steady(seen, sung)
     expect_lines_on_screen(seen)
     expect_words_whole_and_apart(seen, sung)
@@ -798,6 +799,24 @@ fn expect_dot_to_hop_between_beats(seen: Seen, sung: [Sung]) {
     arriving = seen.dot.ball_at(F64(hop.lands) - 0.001)
     expect (arriving.x - end.x).abs() < 0.5 and 0.0 < end.bottom - arriving.bottom < 0.5
     expect seen.dot.ball_at(F64(sung[at].end)).opacity == 1.0
+  }
+}
+
+// When another line starts to appear in the row of the syllable at this position.
+fn replaced_at(seen: Seen, at: Int) -> Int? {
+  own = seen.syllables[at].line
+  seen.lines[own + 1..].first_where(
+    line => (line.y - seen.lines[own].y).abs() <= 100
+  )?.fades.appears
+}
+
+// From then on the dot is out of sight, until it takes off.
+fn expect_dot_on_no_other_line(seen: Seen) {
+  for at, next in seen.hops[1..] {
+    replaced = replaced_at(seen, at) else continue
+    for time in replaced..next.takes_off by 100 {
+      expect seen.dot.ball_at(F64(time)).opacity == 0.0
+    }
   }
 }
 

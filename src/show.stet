@@ -46,6 +46,14 @@ pub type Show {
   claim every j, later in @showings {
     every earlier in @showings[..j] { earlier.row != later.row or earlier.gone <= later.appears }
   }
+  // The dot has left each syllable by the time that another line starts to appear in its row.
+  claim every j, later in @showings {
+    every at, line in @lines[..j] {
+      @showings[at].row != later.row or every sung in line.first..line.end {
+        dot.has_left(@hops, @syllables, sung, later.appears)
+      }
+    }
+  }
   // A line is late only while it waits for the line that's a whole screenful before it.
   claim every at, line in @lines {
     @showings[at].shown + @lead <= @syllables[line.first].start
