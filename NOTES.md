@@ -16,9 +16,12 @@ None.
 9. Each syllable's pitches start as the dot lands, and end when the syllable does, through every
    repeat, verse and tempo change.
 10. A tune never adds or moves a landing, line, page or countdown.
-11. A song without `tune:` gives the same output as it did before there were tunes.
+11. A song without `tune:` gives the same output as it did before there were tunes, apart from
+    fixes that the owner has asked for.
 12. The dot lands once on a held syllable, and never on a `~`.
-13. A song with no `~` among its words gives the same output as it did before there were holds.
+13. A song with no `~` among its words gives the same output as it did before there were holds,
+    apart from those fixes.
+14. The dot is never seen standing on any line but the one where it last landed.
 
 ## Other rules
 - A line is due 2 seconds before its first syllable, unless `--lead` says otherwise.
@@ -37,6 +40,9 @@ None.
   isn't split to cure a late line.
 - A new part or a long pause also starts a new page, unless that would hurry one of its lines.
 - Pages turn a row at a time, from the top, up to 5 seconds ahead (or the lead, if that's longer).
+- A hop takes at most 1.2 seconds. If another line starts to appear in its row before it takes off,
+  the dot has vanished by then, and drops in on the next syllable, as it does after a long pause. It
+  never fades while its syllable is sung, so it goes at once if its line does.
 - A word that's too wide for the screen gets a line of its own, in smaller letters.
 - A borrowed rhythm doesn't bring its tempo. The syllables have to match its notes in number, and
   one with its own length keeps that. A borrowed rest has the tempo of the syllable or `~` before

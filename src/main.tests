@@ -783,7 +783,8 @@ fn expect_dot_to_hop_between_beats(seen: Seen, sung: [Sung]) {
     start = seen.dot.ball_at(F64(hop.takes_off))
     halfway = seen.dot.ball_at(F64(hop.takes_off + hop.lands) / 2.0)
     end = seen.dot.ball_at(F64(hop.lands))
-    if at == 0 or sung[at].start - sung[at - 1].end >= 4000 {
+    is_first_in_a_while = at == 0 or sung[at].start - sung[at - 1].end >= 4000
+    if is_first_in_a_while or (replaced_at(seen, at - 1) is some(time) and time < hop.takes_off) {
       // It has been out of sight, and drops straight down.
       expect seen.dot.ball_at(F64(hop.takes_off - 1)).opacity == 0.0 and start.opacity == 0.0
       expect start.x == end.x and start.bottom < halfway.bottom < end.bottom
@@ -798,7 +799,11 @@ fn expect_dot_to_hop_between_beats(seen: Seen, sung: [Sung]) {
     // moment.
     arriving = seen.dot.ball_at(F64(hop.lands) - 0.001)
     expect (arriving.x - end.x).abs() < 0.5 and 0.0 < end.bottom - arriving.bottom < 0.5
-    expect seen.dot.ball_at(F64(sung[at].end)).opacity == 1.0
+
+    // It stays to the syllable's end, though it may have to go at once if its line does.
+    last_moment = F64(sung[at].end)
+      - if replaced_at(seen, at) == sung[at].end { 0.001 } else { 0.0 }
+    expect seen.dot.ball_at(last_moment).opacity == 1.0
   }
 }
 

@@ -7,8 +7,16 @@ import ./screen { Rows }
 // When a line is sung.
 pub data Span { start: Int, end: Int, ends_stanza: Bool }
 
-// A line fades in from `appears` to `shown`, and out from `leaves` to `gone`.
-pub data Showing { row: Size, appears: Int, shown: Int, leaves: Int, gone: Int }
+// A line fades in from `appears` to `shown`, and out from `leaves` to `gone`. The next line in its
+// row, if there is one, starts to appear at `replaced`.
+pub data Showing {
+  row: Size,
+  appears: Int,
+  shown: Int,
+  leaves: Int,
+  gone: Int,
+  replaced: Int? = none,
+}
 
 const fade = 300
 const page_notice = 5000
@@ -30,6 +38,21 @@ pub spec fn deadline(spans: [Span], at: Int, rows: Int, lead: Int) -> Int {
   max((spans.get(at)?.start else 0) - lead, spans.get(at - rows)?.end else 0)
 }
 
+// A line is replaced just when the first of the later lines in its row starts to appear.
+pub spec fn are_replaced_in_turn(showings: [Showing]) -> Bool {
+  (every j in 0..showings.size {
+    every i in 0..j {
+      showings[i].row != showings[j].row
+        or (showings[i].replaced is some(time) and time <= showings[j].appears)
+    }
+  })
+    and every i, showing in showings {
+      showing.replaced is not some(time) or any j in i + 1..showings.size {
+        showings[j].row == showing.row and showings[j].appears == time
+      }
+    }
+}
+
 pub fn schedule(spans: [Span], rows: Rows, lead: Size) -> List<Showing> {
   proved require in_order(spans)
   claim result.size == spans.size
@@ -48,6 +71,8 @@ pub fn schedule(spans: [Span], rows: Rows, lead: Size) -> List<Showing> {
     }
   }
 
+  claim are_replaced_in_turn(result)
+  claim every at, showing in result { showing.replaced is not some(time) or spans[at].end <= time }
   claim every at, showing in result { showing.shown <= deadline(spans, at, rows, lead) }
 
   var showings = arrivals(spans, rows, lead)
@@ -63,10 +88,22 @@ pub fn schedule(spans: [Span], rows: Rows, lead: Size) -> List<Showing> {
       needed_at[arrived[j].row] is some(needed) and needed <= arrived[j].appears
     }
 
+    invariant every row in 0..rows {
+      needed_at[row] is not some(needed)
+        or any j in at..spans.size { arrived[j].row == row and arrived[j].appears == needed }
+    }
+
+    invariant every i in at..spans.size {
+      showings[i].replaced is not some(time) or any j in i + 1..spans.size {
+        arrived[j].row == arrived[i].row and arrived[j].appears == time
+      }
+    }
+
     if at + 1 == spans.size or showings[at + 1].row == 0 { page_end = spans[at].end }
     edit showing = showings[at]
     showing.gone = max(page_end, spans[at].end) + linger
-    if needed_at[showing.row] is some(needed) { showing.gone = min(showing.gone, needed) }
+    showing.replaced = needed_at[showing.row]
+    if showing.replaced is some(needed) { showing.gone = min(showing.gone, needed) }
     showing.leaves = max(showing.gone - fade, spans[at].end)
     needed_at[showing.row] = showing.appears
   }

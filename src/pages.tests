@@ -15,8 +15,8 @@ fn rows_of(spans: [Span]) -> List<Int> { schedule(spans, 4, 2000).map(showing =>
 
 test "the top of the next page comes up while the last line of this one is sung" {
   expect schedule(stanzas([4], 8000), 2, 2000) == [
-    Showing { row: 0, appears: 0, shown: 0, leaves: 15_400, gone: 15_700 },
-    Showing { row: 1, appears: 0, shown: 0, leaves: 21_000, gone: 21_300 },
+    Showing { row: 0, appears: 0, shown: 0, leaves: 15_400, gone: 15_700, replaced: 15_700 },
+    Showing { row: 1, appears: 0, shown: 0, leaves: 21_000, gone: 21_300, replaced: 21_300 },
     Showing { row: 0, appears: 15_700, shown: 16_000, leaves: 38_200, gone: 38_500 },
     Showing { row: 1, appears: 21_300, shown: 21_600, leaves: 38_200, gone: 38_500 },
   ]

@@ -62,6 +62,14 @@ fn track(element: Element, attribute: Str, column: Int, initial: F64) -> Track {
   for tag in element.children {
     if tag.get("attributeName") != attribute { continue }
     expect tag.attributes.all(((key, _)) => understood.words().has(key))
+    begin = F64(tag.ms("begin"))
+    if attribute == "opacity" and tag.name == "set" {
+      expect tag.get("dur") is none
+      values: List<F64> = [number(tag.text("to"))]
+      found.animations.push(Animation { begin, end: begin, values, splines: [], freezes: true })
+      continue
+    }
+
     expect if attribute == "transform" {
       tag.name == "animateTransform" and tag.text("type") == "translate"
     } else {
@@ -76,7 +84,6 @@ fn track(element: Element, attribute: Str, column: Int, initial: F64) -> Track {
       expect mode == "spline" and splines.size == values.size - 1
     }
 
-    begin = F64(tag.ms("begin"))
     end = begin + F64(tag.ms("dur"))
     expect begin < end
     freezes = tag.get("fill") == "freeze"

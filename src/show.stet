@@ -20,7 +20,6 @@ pub type Show {
   pub readonly countdowns: List<Countdown>,
 }
   claim timeline.in_order(@syllables)
-  claim dot.follows(@hops, @syllables)
   // Each syllable's pitches start as the dot lands, and end when the syllable does.
   claim every syllable in @syllables { timeline.is_filled(syllable) }
   claim countdown.counts_in(@countdowns, @syllables)
@@ -28,6 +27,8 @@ pub type Show {
   // Each count has time for its sound.
   claim every count_in in @countdowns { count_in.step >= 400 }
   claim lines.covers(@lines, @syllables.size) and @showings.size == @lines.size
+  claim pages.are_replaced_in_turn(@showings)
+  claim dot.follows(@hops, @syllables, replacements(@lines, @showings))
   // No line breaks inside a word.
   claim every line in @lines { lines.can_break_before(@syllables, line.end) }
   // A new part or a long pause starts a new line.
@@ -49,9 +50,8 @@ pub type Show {
   // The dot has left each syllable by the time that another line starts to appear in its row.
   claim every j, later in @showings {
     every at, line in @lines[..j] {
-      @showings[at].row != later.row or every sung in line.first..line.end {
-        dot.has_left(@hops, @syllables, sung, later.appears)
-      }
+      @showings[at].row != later.row
+        or every sung in line.first..line.end { dot.has_left(@hops, sung, later.appears) }
     }
   }
   // A line is late only while it waits for the line that's a whole screenful before it.
@@ -79,7 +79,7 @@ pub fn plan(notes: [Note], rows: Rows, lead: Size) -> Show {
   phrases = lines.break_lines(syllables, max_width)
   song_lines = crowding.join_where_hurried(syllables, phrases, Room { max_width, rows, lead })
   showings = pages.schedule(spans_of(syllables, song_lines), rows, lead)
-  hops = dot.hops(syllables)
+  hops = dot.hops(syllables, replacements(song_lines, showings))
   countdowns = countdown.countdowns(syllables)
   Show { rows, lead, syllables, lines: song_lines, showings, hops, countdowns }
 }
@@ -97,6 +97,24 @@ fn spans_of(syllables: [Syllable], song_lines: [Line]) -> List<Span> {
     ends_stanza = line.end == syllables.size or phrasing.ends_stanza(last, syllables[line.end])
     Span { start: syllables[line.first].start, end: last.end, ends_stanza }
   })
+}
+
+// When each syllable's line is replaced.
+fn replacements(song_lines: [Line], showings: [Showing]) -> List<Int?> {
+  spec count = song_lines.last()?.end else 0
+  proved require lines.covers(song_lines, count) and showings.size == song_lines.size
+  claim result.size == count
+  claim every at, line in song_lines {
+    every sung in line.first..line.end { result[sung] == showings[at].replaced }
+  }
+
+  claim every sung in 0..count {
+    any line in song_lines { line.first <= sung < line.end }
+  }
+
+  var times = List<Int?>()
+  for at, line in song_lines { times.grow_to(line.end, showings[at].replaced) }
+  times
 }
 
 pub fn Show.syllables_of(self, line: Line) -> [Syllable] { @syllables[line.first..line.end] }

@@ -125,8 +125,7 @@ fn draw_dot(show: Show, tops: [Point]) -> Text {
 
     if hop.from is none { travel.add(fade(1, hop.takes_off, hop.takes_off + dot.fade)) }
     if show.hops.get(at + 1)?.from is none {
-      end = show.syllables[hop.to].end
-      travel.add(fade(0, end, end + dot.fade))
+      travel.add(fade(0, show.syllables[hop.to].end, hop.faded))
     }
   }
 
