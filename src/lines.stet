@@ -42,8 +42,42 @@ spec fn must_break_before(syllables: [Syllable], at: Int) -> Bool {
     and (syllables[at - 1].ending == :part or syllables[at].start - syllables[at - 1].end >= 4000)
 }
 
+spec fn is_word(syllables: [Syllable], first: Int, end: Int) -> Bool {
+  can_break_before(syllables, first)
+    and can_break_before(syllables, end)
+    and every at in first + 1..end { not can_break_before(syllables, at) }
+}
+
+// An opening word starts a typed line, or follows the end of a sentence.
+spec fn opens_phrase(syllables: [Syllable], first: Int) -> Bool {
+  0 <= first < syllables.size
+    and (syllables[first].starts_typed_line
+      or (first > 0 and phrasing.ends_sentence(syllables[first - 1])))
+}
+
+// No rest, repeat sign, or end of a sentence or a typed line comes just before the word at `first`.
+spec fn follows_closely(syllables: [Syllable], first: Int) -> Bool {
+  0 < first < syllables.size
+    and syllables[first - 1].end == syllables[first].start
+    and syllables[first - 1].ending == :word
+    and not opens_phrase(syllables, first)
+}
+
+// A break before `at` would part an opening word from the next, though they fit on one row.
+pub spec fn strands_word(syllables: [Syllable], at: Int, max_width: Int) -> Bool {
+  follows_closely(syllables, at) and any first in 0..at {
+    opens_phrase(syllables, first)
+      and is_word(syllables, first, at)
+      and any end in at + 1..=syllables.size {
+        is_word(syllables, at, end)
+          and syllables[first..end].sum(syllable => advance(syllable)) <= max_width
+      }
+  }
+}
+
 pub spec fn is_good_line(syllables: [Syllable], first: Int, end: Int, max_width: Int) -> Bool {
   can_break_before(syllables, end)
+    and not strands_word(syllables, end, max_width)
     and fits_or_is_one_word(syllables, first, end, max_width)
     and is_sung_in_one_go(syllables, first, end)
 }

@@ -1,6 +1,7 @@
 // These tests run the real main on a simulated machine.
 import codec
 import server/scenarios { CommandResult, read_file, read_file_bytes, run_command, write_file }
+import ./font { Lettering }
 import ./listener { Expected }
 import ./model { Order, Pick, Score, Slur, Step, Sung }
 import ./viewer { Seen }
@@ -830,6 +831,7 @@ fn expect_every_rule(score: Score, rows: screen.Rows, lead: LeadSeconds) {
     expect_dot_to_hop_between_beats(seen, sung)
     expect_dot_on_no_other_line(seen)
     expect_lines_whole_and_steady(seen, sung)
+    expect_no_stranded_word(seen, sung, rows)
     expect_lines_on_screen(seen)
     expect_words_whole_and_apart(seen, sung)
     expect_countdown_after_each_pause(seen, sung)
@@ -922,6 +924,23 @@ fn expect_lines_whole_and_steady(seen: Seen, sung: [Sung]) {
     }
   }
 }
+
+fn expect_no_stranded_word(seen: Seen, sung: [Sung], rows: screen.Rows) {
+  starts = List.filled_by(sung.size + 1, at => at).filter(at => at == 0 or sung[at - 1].ends_word)
+  for at in 2..starts.size {
+    (first, second, end) = (starts[at - 2], starts[at - 1], starts[at])
+    is_opening = sung[first].starts_typed_line or ends_sentence(sung[first - 1])
+    if not is_opening or not sung[second - 1].runs_on or ends_sentence(sung[second - 1]) {
+      continue
+    }
+
+    width = sung[first..end].sum(syllable => Lettering(syllable.text).width) + 2 * font.word_gap
+    expect (seen.syllables[first].line == seen.syllables[second].line)
+      == (width <= screen.line_width(rows))
+  }
+}
+
+fn ends_sentence(syllable: Sung) -> Bool { syllable.text.has('.') or syllable.text.has('!') }
 
 // None of the model's letters is more than 80 units wide, or 100 high.
 fn expect_lines_on_screen(seen: Seen) {

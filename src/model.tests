@@ -69,6 +69,8 @@ pub data Tone { pitch: Text, start: Int, end: Int }
 pub data Sung {
   text: Text,
   ends_word: Bool,
+  starts_typed_line: Bool,
+  runs_on: Bool,  // whether the next syllable is on its typed line, with no rest or sign between
   start: Int,
   end: Int,
   source_line: Int,
@@ -205,6 +207,18 @@ fn Score.note(self, take text: Text?, ends_word: Bool, length: Length) -> Note {
 fn Part.add(edit self, take note: Note) {
   @route.push(@notes.size)
   @notes.push(note)
+}
+
+fn Part.starts_typed_line(self, at: Int) -> Bool {
+  before = @notes[..at].last_where(note => note.text is not none) else return true
+  before.ends_word and before.source_line != @notes[at].source_line
+}
+
+fn Part.runs_on(self, at: Int) -> Bool {
+  next = @notes[at + 1..].first_where(note => not note.is_hold) else return false
+  next.text is not none
+    and next.signs == @notes[at].signs
+    and next.source_line == @notes[at].source_line
 }
 
 fn Score.add_heading(edit self) {
@@ -347,6 +361,8 @@ pub fn Score.sung(self, intro: Int) -> List<Sung> {
         sung.push(Sung {
           text,
           ends_word: note.ends_word,
+          starts_typed_line: @finished[position].starts_typed_line(at),
+          runs_on: @finished[position].runs_on(at),
           start,
           end,
           source_line: note.source_line,

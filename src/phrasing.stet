@@ -7,6 +7,8 @@ pub const long_pause = 4000
 // How clearly a phrase ends, from not at all to beyond doubt.
 pub type Strength = Int where 0 <= it <= 100
 
+const sentence_end = 70
+
 pub fn is_long_pause(before: Syllable, after: Syllable) -> Bool {
   after.start - before.end >= long_pause
 }
@@ -26,6 +28,9 @@ pub fn strength(last: Syllable, next: Syllable) -> Strength {
   min(rest + held_note + typed_line + punctuation(last.lettering.text), 100)
 }
 
+// Other marks, such as a closing quotation mark, may follow the one that ends the sentence.
+pub fn ends_sentence(last: Syllable) -> Bool { punctuation(last.lettering.text) == sentence_end }
+
 // The clearest of the marks after the last letter, with or without spaces between them.
 fn punctuation(text: Str) -> Strength {
   (_, marks) =
@@ -35,7 +40,7 @@ fn punctuation(text: Str) -> Strength {
 
 fn mark_strength(mark: Char) -> Strength {
   match mark {
-    '.' | '!' | '?' | '…' => 70
+    '.' | '!' | '?' | '…' => sentence_end
     ';' | ':' | '—' | '–' => 55
     ',' => 40
     else => 0

@@ -31,6 +31,10 @@ pub type Show {
   claim dot.follows(@hops, @syllables, replacements(@lines, @showings))
   // No line breaks inside a word.
   claim every line in @lines { lines.can_break_before(@syllables, line.end) }
+  // Nor does one part an opening word from the next.
+  claim every line in @lines {
+    not lines.strands_word(@syllables, line.end, screen.line_width(@rows))
+  }
   // A new part or a long pause starts a new line.
   claim every line in @lines { lines.is_sung_in_one_go(@syllables, line.first, line.end) }
   // Nobody has to sing a syllable that they can't see.

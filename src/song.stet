@@ -16,7 +16,12 @@ pub type Weight = number(Fraction) | length(Length)
 pub data Share { pitch: Pitch, weight: Weight }
 
 // It has no pitches if its part has no tune, and several if it's slurred.
-pub data Lyric { lettering: Lettering, ending: Ending, pitches: List<Share> = [] }
+pub data Lyric {
+  lettering: Lettering,
+  ending: Ending,
+  starts_typed_line: Bool = false,  // whether it begins the first word on that line
+  pitches: List<Share> = [],
+}
 
 // A note with no lyric is a rest. The tempo is in beats per minute.
 pub data Note {

@@ -11,6 +11,7 @@ pub data Tone { pitch: Pitch, start: Int, end: Int }
 pub data Syllable {
   lettering: Lettering,
   ending: Ending,
+  starts_typed_line: Bool,
   start: Int,
   end: Int,
   beat: Int,
@@ -108,6 +109,7 @@ pub fn time_notes(notes: [Note], intro: Size) -> List<Syllable> {
       syllables.push(Syllable {
         lettering: lyric.lettering,
         ending: lyric.ending,
+        starts_typed_line: lyric.starts_typed_line,
         start: intro + began / nanos_per_ms,
         end: intro + elapsed / nanos_per_ms,
         beat: (60_000 * note.tempo.bottom).ceil_div(note.tempo.top),
@@ -128,6 +130,7 @@ spec fn is_timed(notes: [Note], at: Int, intro: Int, syllables: [Syllable]) -> B
   syllable = syllables.get(sung_count(notes[..at])) else return false
   syllable.lettering == lyric.lettering
     and syllable.ending == lyric.ending
+    and syllable.starts_typed_line == lyric.starts_typed_line
     and syllable.start == intro + notes[..at].sum(note => nanos_of(note)) / 1_000_000
     and syllable.end == intro + notes[..at + 1].sum(note => nanos_of(note)) / 1_000_000
     and syllable.beat == (60_000 * written.tempo.bottom).ceil_div(written.tempo.top)

@@ -44,6 +44,10 @@ pub fn read_line(line: Str, starts_mid_word: Bool = false) -> List<Token> {
     }
   }
 
+  if edit tokens.first_where(token => token is :syllable(_, _)) is some(:syllable(first, _)) {
+    first.starts_typed_line = not starts_mid_word
+  }
+
   tokens
 }
 
