@@ -1,7 +1,9 @@
 # Notes
 
 ## Open questions
-None.
+- **When a repeat goes back, which word does its first word follow?** It's taken to follow the one
+  that was just sung, as it does on the screen. So in `Now |: sleep tight. :|`, "sleep" is an opening
+  word only the second time. A word that starts a typed line is one every time.
 
 ## Rules that must always hold
 1. The dot lands on every sung syllable exactly once, in order.
@@ -22,6 +24,7 @@ None.
 13. A song with no `~` among its words gives the same output as it did before there were holds,
     apart from those fixes.
 14. The dot is never seen standing on any line but the one where it last landed.
+15. An opening word is never parted from the next, except as README.md allows.
 
 ## Other rules
 - A line is due 2 seconds before its first syllable, unless `--lead` says otherwise.
@@ -36,6 +39,8 @@ None.
   and those longer than 1.33 s in equal shares.
 - A new part or a long pause starts a new line, unless the pause is inside a word. The end of a
   typed line is only a strong hint, like a rest, punctuation, a repeat sign or a held note.
+- A typed line's first word starts it even after a rest, a sign or a `~`. No word starts a typed line
+  that begins inside a word. Any punctuation may follow the mark that ends a sentence.
 - Where a line would be late, short lines on its screen share rows, the narrowest first. A phrase
   isn't split to cure a late line.
 - A new part or a long pause also starts a new page, unless that would hurry one of its lines.

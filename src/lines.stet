@@ -119,6 +119,7 @@ pub fn break_lines(syllables: [Syllable], max_width: Width) -> List<Line> {
   claim covers(result, syllables.size)
   claim every line in result { is_good_line(syllables, line.first, line.end, max_width) }
 
+  tied = List.filled_by(syllables.size, at => is_tied_to_next(syllables, at, max_width))
   var choices: List<Choice?> = List.filled(syllables.size, none)
   for first in reverse 0..syllables.size {
     invariant every at, chosen in choices {
@@ -126,7 +127,7 @@ pub fn break_lines(syllables: [Syllable], max_width: Width) -> List<Line> {
     }
 
     if first == 0 or syllables[first - 1].ending != :mid_word {
-      choices[first] = choose_end(syllables, first, choices, max_width)
+      choices[first] = choose_end(syllables, tied, first, choices, max_width)
     }
   }
 
@@ -142,9 +143,32 @@ pub fn break_lines(syllables: [Syllable], max_width: Width) -> List<Line> {
   lines
 }
 
+// Whether this syllable ends an opening word that has to share its row with the next word.
+fn is_tied_to_next(syllables: [Syllable], at: Size, max_width: Width) -> Bool {
+  require at < syllables.size
+  claim result == strands_word(syllables, at + 1, max_width)
+
+  next = syllables.get(at + 1) else return false
+  if not phrasing.runs_on(syllables[at], next) { return false }
+
+  var first = at, end = at + 2
+  while first > 0 and syllables[first - 1].ending == :mid_word { first -= 1 }
+  while end < syllables.size and syllables[end - 1].ending == :mid_word { end += 1 }
+  phrasing.is_opening(syllables.get(first - 1), syllables[first])
+    and syllables[first..end].sum(syllable => advance(syllable)) <= max_width
+}
+
 // Finds the best line that starts at `first`, given the choices for the words after it.
-fn choose_end(syllables: [Syllable], first: Size, later: [Choice?], max_width: Width) -> Choice? {
+fn choose_end(
+  syllables: [Syllable],
+  tied: [Bool],
+  first: Size,
+  later: [Choice?],
+  max_width: Width,
+) -> Choice? {
   require first < syllables.size
+  proved require can_break_before(syllables, first) and tied.size == syllables.size
+  proved require every at in 0..tied.size { tied[at] == strands_word(syllables, at + 1, max_width) }
   claim if result is some(choice) { is_good_line(syllables, first, choice.end, max_width) }
 
   var best: Choice? = none, width = 0, passed_cost = 0, clearest_passed: Strength = 0
@@ -154,7 +178,9 @@ fn choose_end(syllables: [Syllable], first: Size, later: [Choice?], max_width: W
     invariant if best is some(choice) {
       is_good_line(syllables, first, choice.end, max_width)
     } else {
-      every inside in first + 1..at + 1 { not can_break_before(syllables, inside) }
+      every inside in first + 1..at + 1 {
+        not can_break_before(syllables, inside) or tied[inside - 1]
+      }
     }
 
     last = syllables[at]
@@ -167,7 +193,10 @@ fn choose_end(syllables: [Syllable], first: Size, later: [Choice?], max_width: W
     strength = if is_forced { 100 } else { phrasing.strength(last, syllables[end]) }
     own_cost = passed_cost + slack_cost(width, max_width) + break_cost(strength, clearest_passed)
     cost = own_cost + cost_from(later, end)
-    if best is not some(earlier) or cost <= earlier.cost { best = Choice { end, cost } }
+    if not tied[at] and (best is not some(earlier) or cost <= earlier.cost) {
+      best = Choice { end, cost }
+    }
+
     if is_forced { break }
     passed_cost += run_on_cost(strength)
     clearest_passed = max(clearest_passed, strength)

@@ -43,3 +43,50 @@ test "a line doesn't join the tail of one phrase to the head of the next" {
   expect broken("la la la la la la la la(2), la la la la la la la la")
     == "la la la la / la la la la, / la la la la / la la la la"
 }
+
+test "an opening word shares its row with the next" {
+  word = each("la(3),", "_ la(3),", "l- _ a(3),")
+  expect broken("{word} la la la la la la") == "la, la la la / la la la"
+}
+
+// Whether the last two words have to share a row, which is as wide as "la la la".
+fn ends_with_tie(words: Str) -> Bool {
+  syllables = samples.timed(words)
+  at = syllables[..syllables.size - 1].find_last_where(syllable => syllable.ending != :mid_word)
+  is_tied_to_next(
+    syllables,
+    at else panic("there are two words"),
+    3 * advance(samples.timed("la")[0]),
+  )
+}
+
+test "a word opens a phrase if it's the first on its typed line, or follows a sentence" {
+  before = each(
+    "",
+    "la\n",
+    "la\n_ |",
+    "|: la\n:|",
+    "la ! »",
+    "la{each(".", "!", "?", "…")}{each("", "”", "’)", "«", " »", "\"")}",
+    "[a]\nla la la la\n[b]\nrhythm: a\nla\n~",
+  )
+  expect ends_with_tie("{before} la, la")
+}
+
+test "no other word opens a phrase" {
+  before = each(
+    "la{each("", ",", ";", ":", " —", "”")}",
+    "la _",
+    "|: la :|",
+    "la la-\n",
+    "la-\nla",
+    "[a]\nla\nla la\n[b]\nrhythm: a\nla",
+  )
+  expect not ends_with_tie("{before} la, la")
+}
+
+test "an opening word is let go by a rest, a repeat sign, a sentence's or a line's end, or no room" {
+  expect not ends_with_tie(
+    each("la _(.001) la", "|: la :|", "|: la :| la", "la! la", "la\nla", "la la-la-la")
+  )
+}

@@ -28,6 +28,17 @@ pub fn strength(last: Syllable, next: Syllable) -> Strength {
   min(rest + held_note + typed_line + punctuation(last.lettering.text), 100)
 }
 
+// Whether the word that begins with `first` opens a typed line or a sentence.
+pub fn is_opening(before: read Syllable?, first: Syllable) -> Bool {
+  first.starts_typed_line or (before is some(last) and ends_sentence(last))
+}
+
+// Whether one word leads straight into the next, in the same sentence and typed line. A repeat sign
+// ends a word as a typed line does.
+pub fn runs_on(last: Syllable, next: Syllable) -> Bool {
+  last.ending == :word and last.end == next.start and not is_opening(last, next)
+}
+
 // Other marks, such as a closing quotation mark, may follow the one that ends the sentence.
 pub fn ends_sentence(last: Syllable) -> Bool { punctuation(last.lettering.text) == sentence_end }
 
