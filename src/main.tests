@@ -113,6 +113,35 @@ test "a verse that the order leaves out brings a warning" with scenarios {
   })
 }
 
+test "a # can be part of a title or a name" with scenarios {
+  song = """
+    title: Lullaby in F# minor # a comment
+    tempo: 60
+    order: verse #2, Verse #1 # backwards
+    [Verse #1]#first
+    Hush(2) now.#softly
+    [Verse #2]
+    rhythm: verse #1 #
+    Sleep tight.
+    """
+  stdout = """
+    page 1
+      0:00.000 to 0:12.200  Sleep tight.
+        0:05.000  Sleep
+        0:07.000  tight.
+      0:00.000 to 0:12.200  Hush now.
+        0:08.000  Hush
+        0:10.000  now.
+
+    """
+  with_tool(() => {
+    expect run_command("--cues", input: song) == CommandResult { stdout }
+    drawn = run_command("", input: song).stdout
+    expect drawn.contains("<title>Lullaby in F# minor</title>")
+    expect drawn.contains("<path id=\"g35\" d=\"M") and drawn.count("<use href=\"#g35\"") == 1
+  })
+}
+
 test "likely slips come once each, in the file's order, before late lines" with scenarios {
   song = """
     tempo: 60
