@@ -89,6 +89,54 @@ test "comments and the ways that lines end don't change a song" (
   expect read_song(retyped) == read_song(plain)
 }
 
+table NameWord | written: Str {
+  plain        | "Verse"
+  sharp        | "F#"
+  number       | "#1"
+  inside       | "a#b"
+  doubled      | "##"
+}
+
+table Space | written: Str {
+  plain     | " "
+  double    | "  "
+  tab       | "\t"
+  no_break  | "\u{a0}"
+}
+
+type NameWords = List<NameWord> where it.size >= 1
+
+test "a title or a name is kept whole, up to a # that stands alone" (
+  words: NameWords,
+  space: Space,
+) {
+  gap = space.written
+  name = words.map(word => word.written).join(gap)
+  comment = each("", "{gap}#", "{gap}#{gap}[a]#1, b: # c")
+  value = "{each("", "{gap}")}{name}{comment}"
+  heading = "[{name}]{each("{comment}", "#[a]")}"
+  written = read_song("""
+    title:{value}
+    tempo: 60#1
+    order:{value}
+    order: last
+    {heading}
+    la(3)#1
+    [last]
+    rhythm:{value}
+    lo
+    """)
+  expect written.title?.text == name.replace(gap, " ") and written.parts[0].heading?.text == name
+  expect unfold.unfold(written).map(note => note.beats.top) == [3, 3]
+}
+
+expect complaint("[Verse # 1]") == "line 1: a heading such as [verse 1] needs a line to itself"
+
+test "a setting or a heading inside a comment isn't read" {
+  hidden = each("title: a", "order: a", "[a]", ": a")
+  expect read_song("tempo: 60\n#{hidden}\ntitle#{hidden}") == read_song("tempo: 60\n\ntitle")
+}
+
 test "a setting can have a no-break space before its colon, as in French" {
   expect read_song("tempo\u{a0}: 90\nla") == read_song("tempo : 90\nla")
 }
