@@ -115,6 +115,7 @@ table strokes(character: Char) -> (u8, Str)? {
   '–'  => (38, "M0 47H38")
   '—'  => (64, "M0 47H64")
   '&'  => (56, "M54 70L15 25C-2-7 47-8 36 18C31 30 0 35 0 53C0 77 45 78 53 39")
+  '#'  => (50, "M20 0L10 70M40 0L30 70M3 23H50M0 47H47")
   else => none
 }
 

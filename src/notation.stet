@@ -50,27 +50,48 @@ fn typed_lines(text: Str) -> List<Str> {
 }
 
 fn Reader.read_line(edit self, typed: Str) {
-  line = unicode.trim(typed.cut('#').0)
-  if line.strip_prefix("[") is some(bracketed) {
-    (heading, some("")) = bracketed.cut(']')
-      else fail Mistake { message: "a heading such as [verse 1] needs a line to itself" }
+  if unicode.trim(typed).strip_prefix("[") is some(bracketed) {
+    (heading, after) = before_lone_hash(bracketed).cut(']')
+    if after is not some(more) or before_any_hash(more) != "" {
+      fail Mistake { message: "a heading such as [verse 1] needs a line to itself" }
+    }
+
     @start_part(@read_name(heading))
     return
   }
 
-  (key, value) = line.cut(':')
+  // If the colon is in a comment, the key has a # in it, and so isn't a setting's name.
+  (key, value) = typed.cut(':')
   match (unicode.trim(key).lower_ascii()[..], value) {
-    ("title", some(title)) => @title = tokens.letter(single_spaced(title))
-    ("tempo", some(tempo)) => @tempo = read_tempo(unicode.trim(tempo))
-    ("order", some(names)) => for name in names.split(',') { @order.push(@read_name(name)) }
-    ("rhythm", some(name)) => @draft.borrow_rhythm(@parts[@find_part(@read_name(name), "above")])
-    ("tune", some(_)) => {
-      // A # may be a sharp here, so the tune finds its own comment.
-      pitches = typed.cut(':').1 else panic("the key ends at a colon")
-      @draft.add_tune(tune.read_line(pitches), @source_line)
+    ("title", some(title)) => @title = tokens.letter(single_spaced(before_lone_hash(title)))
+    ("tempo", some(tempo)) => @tempo = read_tempo(before_any_hash(tempo))
+    ("order", some(names)) => {
+      for name in before_lone_hash(names).split(',') { @order.push(@read_name(name)) }
     }
-    else => @read_words(line)
+    ("rhythm", some(name)) => {
+      lender = @find_part(@read_name(before_lone_hash(name)), "above")
+      @draft.borrow_rhythm(@parts[lender])
+    }
+    // A # may be a sharp here, so the tune finds its own comment.
+    ("tune", some(pitches)) => @draft.add_tune(tune.read_line(pitches), @source_line)
+    else => @read_words(before_any_hash(typed))
   }
+}
+
+fn before_any_hash(text: Str) -> Str { unicode.trim(text.cut('#').0) }
+
+// A title or a name can have a # in it, so only one that stands alone starts a comment there.
+fn before_lone_hash(text: Str) -> Str {
+  var follows_space = false
+  for (at, c) in unicode.char_indices(text) {
+    if c == '#' and follows_space {
+      if text.decode_char(at + 1) is not some((next, _)) or next.is_space() { return text[..at] }
+    }
+
+    follows_space = c.is_space()
+  }
+
+  text
 }
 
 fn single_spaced(text: Str) -> Text { unicode.words(text).join(" ") }

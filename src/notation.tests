@@ -85,7 +85,11 @@ test "comments and the ways that lines end don't change a song" (
 ) {
   plain = "title: Hush\n{Score(steps, order).text}"
   var retyped = ""
-  for at, line in plain.lines() { retyped.add("{line}# softly{ends[at % 3].written}") }
+  for at, line in plain.lines() {
+    space = if line.cut(':').0 is "title" | "order" | "rhythm" { " " } else { "" }
+    retyped.add("{line}{space}# softly{ends[at % 3].written}")
+  }
+
   expect read_song(retyped) == read_song(plain)
 }
 
