@@ -98,6 +98,46 @@ test "other colons bring no warning" with scenarios {
   })
 }
 
+test "the word \"tune\" is sung before a repeat sign" with scenarios {
+  song = """
+    tempo: 60
+    |: Hum a lit-tle
+    tune :|
+    """
+  sheet = """
+    page 1
+      0:00.000 to 0:16.200  Hum a little tune Hum a little tune
+        0:05.000  Hum
+        0:06.000  a
+        0:07.000  lit
+        0:08.000  tle
+        0:09.000  tune
+        0:10.000  Hum
+        0:11.000  a
+        0:12.000  lit
+        0:13.000  tle
+        0:14.000  tune
+
+    """
+  expect_sheet(song, sheet)
+}
+
+test "a tune can start with a bar line, straight after its colon" with scenarios {
+  song = """
+    tempo: 60
+    tune:| C D |
+    Hush now.
+    """
+  sheet = """
+    page 1
+      0:00.000 to 0:08.200  Hush now.
+        0:05.000  Hush  C4
+        0:06.000  now.  D4
+
+    """
+  expect_sheet(song, sheet)
+}
+
 test "a verse that the order leaves out brings a warning" with scenarios {
   song = "tempo: 60\norder: verse 1\n[Verse 1]\nHush(2) now(2)\n[Verse 2]\nSleep tight\n"
   stdout = """
