@@ -145,6 +145,13 @@ test "a setting can have a no-break space before its colon, as in French" {
   expect read_song("tempo\u{a0}: 90\nla") == read_song("tempo : 90\nla")
 }
 
+test "any word before a repeat sign is read the same, whether or not it starts the line" {
+  name = each("title", "tempo", "order", "rhythm", "tune", "song")
+  word = each(name, name.upper_ascii())
+  line = "{word}{each(Space.all).written}{each(":|", ":|x3")}{each("", " said: la", "#softly")}"
+  expect read_song("tempo: 60\n|: la\n{line}") == read_song("tempo: 60\n|: la\n| {line}")
+}
+
 test "a word that runs over a borrowed repeat sign is told of the sign" {
   tune = each("la |: la :|", "|: la :| la", "la _ |: _ la :|")
   expect complaint("tempo: 90\n[a]\n{tune}\n[b]\nrhythm: a\nba-by")
