@@ -61,7 +61,7 @@ fn Reader.read_line(edit self, typed: Str) {
   }
 
   // If the colon is in a comment, the key has a # in it, and so isn't a setting's name.
-  (key, value) = typed.cut(':')
+  (key, value) = cut_at_colon(typed)
   match (unicode.trim(key).lower_ascii()[..], value) {
     ("title", some(title)) => @title = tokens.letter(single_spaced(before_lone_hash(title)))
     ("tempo", some(tempo)) => @tempo = read_tempo(before_any_hash(tempo))
@@ -76,6 +76,13 @@ fn Reader.read_line(edit self, typed: Str) {
     ("tune", some(pitches)) => @draft.add_tune(tune.read_line(pitches), @source_line)
     else => @read_words(before_any_hash(typed))
   }
+}
+
+// Doesn't cut the line if its first colon belongs to a repeat sign, as in "tune :|".
+fn cut_at_colon(line: Str) -> (Str, Str?) {
+  (before, some(after)) = line.cut(':') else return (line, none)
+  (_, spaces) = unicode.split_suffix_where(before, c => c.is_space())
+  if not spaces.is_empty() and after.starts_with("|") { (line, none) } else { (before, after) }
 }
 
 fn before_any_hash(text: Str) -> Str { unicode.trim(text.cut('#').0) }
@@ -152,8 +159,7 @@ fn Reader.read_words(edit self, line: Str) {
 
 // Finds the "Chorus" of "Chorus: Hush now", which is one word of letters before the first colon.
 fn find_label(line: Str) -> Str? {
-  (before, some(after)) = line.cut(':') else return none
-  if after.starts_with("|") { return none }  // That's a repeat sign, whose colon isn't shown.
+  (before, some(_)) = cut_at_colon(line) else return none
   word = unicode.trim(before)
   if not word.is_empty() and unicode.graphemes(word).all(tokens.has_letter) { word } else { none }
 }
