@@ -810,6 +810,19 @@ test "words stand apart, and each is drawn as if it were one syllable" with scen
   })
 }
 
+test "an accent stays clear of the letters beside it" with scenarios {
+  typed = each("mī-ļā dī-ķis", "l'île île", "lĩl lĩ-l", "lī īl")
+  shown = typed.replace("-", "")
+  with_tool(() => {
+    expect as_read(shown.replace(" ", ""), letter_gaps(watch_words(typed).syllables)) == shown
+  })
+}
+
+test "accents don't change the beats" with scenarios {
+  sung = ["05.000  mī", "06.000  ļā", "07.000  dī", "08.000  ķis"]
+  expect_one_line("mī-ļā dī-ķis", "mīļā dīķis", leaves: "10.200", sung)
+}
+
 fn watch_words(typed: Str) -> Seen {
   viewer.watch(run_command("", input: "tempo: 60\n{typed}").stdout)
 }

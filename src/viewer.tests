@@ -9,6 +9,7 @@ pub data Fades { appears: Int = 0, shown: Int = 0, leaves: Int = 0, gone: Int = 
 pub data Line { y: Int, fades: Fades }
 
 // How far a letter's strokes reach, from the start of its line and before that's shrunk to fit.
+// Its accents count as part of it.
 pub data Extent { left: F64, right: F64 }
 
 // `left` and `right` are where the first and last letters start, and `middle` is halfway between
@@ -107,7 +108,7 @@ fn Seen.add_line(edit self, line: Element, font: Font) {
       left,
       right,
       middle: (left + right + scale * F64(last_letter.width)) / 2.0,
-      extents: letters(syllable).filter_map(letter => extent(letter, font)),
+      extents: extents(syllable, font),
       lights_up: colors[0].ms("begin"),
       dims: colors[1].ms("begin"),
     })
@@ -146,6 +147,23 @@ fn fades(element: Element) -> Fades {
 
 fn letters(element: Element) -> List<Element> {
   element.children.filter(child => child.name == "use")
+}
+
+// An accent is drawn just before its letter.
+fn extents(syllable: Element, font: Font) -> List<Extent> {
+  characters = spelled(syllable, font).char_list()
+  var found = List<Extent>()
+  for at, letter in letters(syllable) {
+    reach = extent(letter, font) else continue
+    if at > 0 and glyphs.accent(characters[at - 1]) is not none {
+      edit whole = found[found.size - 1]
+      whole = Extent { left: min(whole.left, reach.left), right: max(whole.right, reach.right) }
+    } else {
+      found.push(reach)
+    }
+  }
+
+  found
 }
 
 fn extent(letter: Element, font: Font) -> Extent? {
