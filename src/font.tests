@@ -93,3 +93,43 @@ test "on any letter that the font can draw, a hook is attached, and a mark below
     expect not strokes.any(point => point.y > 80.0 and touches(point, drawn.letter))
   }
 }
+
+const characters: List<Char> = List.filled_by(0x2100, code => Char.of(u32(code)) else ' ')
+
+// All that the font can draw, plain and with each accent.
+fn every_letter() -> List<Text> {
+  accents = characters.filter(c => glyphs.accent(c) is not none)
+  characters
+    .filter(c => c != ' ' and glyphs.shape(c) is not none)
+    .flat_map(c => accents.map(accent => "{c}{accent}") + ["{c}"])
+}
+
+// The room between some of a letter's strokes and its left edge, and between them and its right.
+fn margins(letter: Str, strokes: [Point]) -> (F64, F64) {
+  xs = strokes.map(point => point.x)
+  (some(left), some(right)) = (xs.min(), xs.max()) else panic("nothing is drawn")
+  (left, F64(Lettering(letter).width) - right)
+}
+
+test "no accent touches any letter or accent beside it, and words still stand apart" {
+  var least_left = F64.infinity(), least_right = F64.infinity()
+  for letter in every_letter() {
+    drawn = Drawn(letter)
+    (left, right) = margins(letter, drawn.letter + drawn.marks.flat_map(mark => mark))
+    least_left = min(least_left, left)
+    least_right = min(least_right, right)
+
+    // Letters are set edge to edge, within a syllable as they are across two.
+    var joined = Lettering("l")
+    for piece in [letter[..], "ī"] { joined.append(Lettering(piece)) }
+    expect Lettering("l{letter}ī") == joined
+  }
+
+  for letter in every_letter() {
+    for mark in Drawn(letter).marks {
+      (left, right) = margins(letter, mark)
+      expect least_right + left > 8.0 and right + least_left > 8.0
+      expect 2.0 * min(left, right) + F64(word_gap) >= 40.0
+    }
+  }
+}
