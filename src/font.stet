@@ -7,6 +7,10 @@ pub const word_gap = 30
 const side_margin = 8
 const accent_height = 22
 
+// This is less than a letter's margin, so that a wide accent doesn't seem to split its word. A mark
+// below needs the whole margin, since the tail of a j reaches back toward it.
+const high_accent_margin = 6
+
 // A letter or an accent, and where to draw it.
 pub data Glyph { character: Char, x: Int, y: Int }
 
@@ -37,24 +41,31 @@ pub fn Lettering.append(edit self, more: Lettering) {
 
 fn Lettering.add_letter(edit self, letter: Char, marks: [Char]) {
   shape = glyphs.shape(letter) else fail MissingLetter { character: letter }
-  left = @width + side_margin
   is_tall =
     unicode.is_upper(letter) or letter is 'b' | 'd' | 'f' | 'h' | 'k' | 'l' | 't' | 'ð' | 'þ' | 'đ'
 
+  // The room that the letter takes on each side of its own x = 0, which a wide accent adds to.
+  var before = side_margin, after: Int = shape.width + side_margin
   var base = letter, lift = if is_tall { accent_height } else { 0 }
+  first = @glyphs.size
   for typed in marks {
     (mark, shift) = glyphs.fit_accent(letter, typed)
     accent = glyphs.accent(mark) else fail MissingLetter { character: mark }
+    x = shape.width / 2 + shift
     y = if accent.is_above { -lift } else { 0 }
-    @glyphs.push(Glyph { character: mark, x: left + shape.width / 2 + shift, y })
+    @glyphs.push(Glyph { character: mark, x, y })
+    margin = if accent.is_above { high_accent_margin } else { side_margin }
+    before = max(before, margin - (x + accent.left))
+    after = max(after, x + accent.right + margin)
     if accent.is_above {
       lift += accent_height
       if letter == 'i' { base = 'ı' }
     }
   }
 
-  @glyphs.push(Glyph { character: base, x: left, y: 0 })
-  @width = left + shape.width + side_margin
+  @glyphs.push(Glyph { character: base, x: 0, y: 0 })
+  for edit glyph in @glyphs[first..] { glyph.x += @width + before }
+  @width += before + after
 }
 
 // The SVG path of a character that came from a Lettering's glyphs.

@@ -31,7 +31,7 @@ test "the font has every letter of these alphabets, small and capital" {
   }
 }
 
-test "an accent takes no room, however it was typed" {
+test "an accent that fits over its letter takes no room, however it was typed" {
   expect Lettering("é").width == Lettering("e").width
   expect Lettering("é").glyphs == Lettering("e\u{301}").glyphs
 }

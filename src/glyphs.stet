@@ -119,12 +119,13 @@ table strokes(character: Char) -> (u8, Str)? {
   else => none
 }
 
-// An accent is centered on x = 0, and placed to suit a small letter.
-pub data Accent { is_above: Bool, path: Str }
+// An accent is centered on x = 0, and placed to suit a small letter. Its path keeps between `left`
+// and `right`.
+pub data Accent { is_above: Bool, left: i8, right: i8, path: Str }
 
 pub fn accent(mark: Char) -> Accent? {
-  (is_above, path) = try accent_strokes(mark)
-  Accent { is_above, path }
+  (is_above, left, right, path) = try accent_strokes(mark)
+  Accent { is_above, left, right, path }
 }
 
 // The accent to draw for a mark on this letter, and how far right of its usual place.
@@ -135,21 +136,21 @@ pub table fit_accent(letter: Char, mark: Char) -> (Char, Int) {
   _          | _                      => (mark, 0)
 }
 
-table accent_strokes(mark: Char) -> (Bool, Str)? {
-  '\u{300}' => (true, "M-7 0L4 10")                           // grave
-  '\u{301}' => (true, "M7 0L-4 10")                           // acute
-  '\u{302}' => (true, "M-11 10L0 0L11 10")                    // circumflex
-  '\u{303}' => (true, "M-14 9C-6-7 6 18 14 2")                // tilde
-  '\u{304}' => (true, "M-12 7H12")                            // macron
-  '\u{306}' => (true, "M-11 1Q0 18 11 1")                     // breve
-  '\u{307}' => (true, "M0 6V7")                               // dot
-  '\u{308}' => (true, "M-9 6V7M9 6V7")                        // diaeresis
-  '\u{30a}' => (true, "M-8 4a8 8 0 0 1 16 0a8 8 0 0 1-16 0")  // ring
-  '\u{30b}' => (true, "M-2 0L-9 10M13 0L6 10")                // double acute
-  '\u{30c}' => (true, "M-11 0L0 10L11 0")                     // caron
-  '\u{312}' => (true, "M3-3Q-3 4-1 11")                       // turned comma
-  '\u{326}' => (false, "M1 83L-2 92")                         // comma below
-  '\u{327}' => (false, "M2 71L0 79C13 81 8 94-5 90")          // cedilla
-  '\u{328}' => (false, "M15 70C0 80 5 94 18 88")              // ogonek
+table accent_strokes(mark: Char) -> (Bool, i8, i8, Str)? {
+  '\u{300}' => (true, -7, 4, "M-7 0L4 10")                           // grave
+  '\u{301}' => (true, -4, 7, "M7 0L-4 10")                           // acute
+  '\u{302}' => (true, -11, 11, "M-11 10L0 0L11 10")                  // circumflex
+  '\u{303}' => (true, -14, 14, "M-14 9C-6-7 6 18 14 2")              // tilde
+  '\u{304}' => (true, -12, 12, "M-12 7H12")                          // macron
+  '\u{306}' => (true, -11, 11, "M-11 1Q0 18 11 1")                   // breve
+  '\u{307}' => (true, 0, 0, "M0 6V7")                                // dot
+  '\u{308}' => (true, -9, 9, "M-9 6V7M9 6V7")                        // diaeresis
+  '\u{30a}' => (true, -8, 8, "M-8 4a8 8 0 0 1 16 0a8 8 0 0 1-16 0")  // ring
+  '\u{30b}' => (true, -9, 13, "M-2 0L-9 10M13 0L6 10")               // double acute
+  '\u{30c}' => (true, -11, 11, "M-11 0L0 10L11 0")                   // caron
+  '\u{312}' => (true, -2, 3, "M3-3Q-3 4-1 11")                       // turned comma
+  '\u{326}' => (false, -2, 1, "M1 83L-2 92")                         // comma below
+  '\u{327}' => (false, -5, 8, "M2 71L0 79C13 81 8 94-5 90")          // cedilla
+  '\u{328}' => (false, 5, 18, "M15 70C0 80 5 94 18 88")              // ogonek
   else      => none
 }
