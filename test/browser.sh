@@ -48,16 +48,25 @@ onload = () => setTimeout(() => {
     check(opacity(count) == 1, "a count is hidden");
   });
 
+  // With one row, the last line takes the place of the one where the dot stopped at 16 s.
+  const [stopped, coming] = all(".line").slice(-2);
+  const sharesRow = stopped.getCTM().f == coming.getCTM().f;
+  for (let time = 16.01; time < 17; time += 0.05) {
+    svg.setCurrentTime(time);
+    check(!sharesRow || opacity(coming) == 0 || opacity(dot) == 0, "the dot is on another line");
+  }
+
   svg.setCurrentTime(17);
   check([dot, ...all(".count")].every(shown => opacity(shown) == 0), "the pause isn't quiet");
   document.body.textContent = `faults: [${faults}]`;
 });
 SCRIPT
 
-for rows in 1 2 4; do
-  "$PROGRAM" song --rows $rows --lead 0s > page.html
+for layout in 1,0s 1,5s 2,0s 4,0s; do
+  rows=${layout%,*} lead=${layout#*,}
+  "$PROGRAM" song --rows $rows --lead $lead > page.html
   echo '<script src="check.js"></script>' >> page.html
   timeout 50 chromium --headless --no-sandbox --user-data-dir="$PWD/profile" \
     --window-size=1280,900 --virtual-time-budget=1000 --dump-dom page.html > seen 2> log
-  grep -qF 'faults: []' seen || { echo "with $rows rows:"; head -c 2000 seen; exit 1; }
+  grep -qF 'faults: []' seen || { echo "with $rows rows, $lead ahead:"; head -c 2000 seen; exit 1; }
 done
