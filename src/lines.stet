@@ -133,6 +133,7 @@ pub fn break_lines(syllables: [Syllable], max_width: Width) -> List<Line> {
 
   var lines = List<Line>(), first = 0
   while first < syllables.size {
+    // Each line starts where the last one ended, so no syllable is lost or shown twice.
     invariant first <= syllables.size and covers(lines, first)
 
     choice = choices[first] else panic("every word has a choice, and every line starts at a word")
