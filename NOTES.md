@@ -2,8 +2,8 @@
 
 ## Open questions
 - **When a repeat goes back, which word does its first word follow?** It's taken to follow the one
-  that was just sung, as it does on the screen. So in `Now |: sleep tight. :|`, "sleep" is an opening
-  word only the second time. A word that starts a typed line is one every time.
+  that was just sung, as it does on the screen. So in `Now |: sleep tight. :|`, "sleep" is an
+  opening word only the second time. A word that starts a typed line is one every time.
 
 ## Rules that must always hold
 1. The dot lands on every sung syllable exactly once, in order.
@@ -19,7 +19,7 @@
    repeat, verse and tempo change.
 10. A tune never adds or moves a landing, line, page or countdown.
 11. A song without `tune:` gives the same output as it did before there were tunes, apart from
-    fixes that the owner has asked for.
+    fixes that the owner has asked for. None of those moves a beat or changes a pitch.
 12. The dot lands once on a held syllable, and never on a `~`.
 13. A song with no `~` among its words gives the same output as it did before there were holds,
     apart from those fixes.
@@ -39,8 +39,9 @@
   and those longer than 1.33 s in equal shares.
 - A new part or a long pause starts a new line, unless the pause is inside a word. The end of a
   typed line is only a strong hint, like a rest, punctuation, a repeat sign or a held note.
-- A typed line's first word starts it even after a rest, a sign or a `~`. No word starts a typed line
-  that begins inside a word. Any punctuation may follow the mark that ends a sentence.
+- A typed line's first word starts it even after a rest, a sign or a `~`. No word starts a typed
+  line that begins inside a word. Any punctuation may follow the mark that ends a sentence.
+- Words fit on one row only if there's room for a word's gap after the last.
 - Where a line would be late, short lines on its screen share rows, the narrowest first. A phrase
   isn't split to cure a late line.
 - A new part or a long pause also starts a new page, unless that would hurry one of its lines.
