@@ -24,6 +24,16 @@ fn warned(messages: [Text]) -> Text {
   messages.map(message => "bouncing-dot: warning: {message}\n").join("")
 }
 
+// The song is given on standard input, and then as a file.
+fn expect_sheet(song: Str, sheet: Str, warnings: [Text] = [], options: Str = "") {
+  expected = CommandResult { stdout: sheet, stderr: warned(warnings) }
+  with_tool(() => {
+    expect run_command("--cues {options}", input: song) == expected
+    write_file("given.song", song)
+    expect run_command("given.song --cues {options}") == expected
+  })
+}
+
 test "the cue sheet says what happens when" with scenarios {
   sheet = """
     page 1
@@ -33,9 +43,7 @@ test "the cue sheet says what happens when" with scenarios {
         0:07.000  by.
 
     """
-  with_tool(() => {
-    expect run_command("hush.song --cues") == CommandResult { stdout: sheet }
-  })
+  expect_sheet(hush, sheet)
 }
 
 test "a line that can't be shown early enough is reported" with scenarios {
@@ -52,7 +60,7 @@ test "a line that can't be shown early enough is reported" with scenarios {
 
 test "a misspelled setting is sung, with a warning" with scenarios {
   song = "tempo: 60\n[chorus]\nHush(2) now(2)\n[v2]\nrythm: chorus\nSleep tight\n"
-  stdout = """
+  sheet = """
     page 1
       0:00.000 to 0:14.200  Hush now
         0:05.000  Hush
@@ -64,10 +72,7 @@ test "a misspelled setting is sung, with a warning" with scenarios {
         0:12.000  tight
 
     """
-  stderr = "bouncing-dot: warning: line 5: \"rythm:\" isn't a setting, so it's sung\n"
-  with_tool(() => {
-    expect run_command("--cues", input: song) == CommandResult { stdout, stderr }
-  })
+  expect_sheet(song, sheet, ["line 5: \"rythm:\" isn't a setting, so it's sung"])
 }
 
 test "a label is one word of letters, however its accents and spaces are typed" with scenarios {
@@ -140,17 +145,14 @@ test "a tune can start with a bar line, straight after its colon" with scenarios
 
 test "a verse that the order leaves out brings a warning" with scenarios {
   song = "tempo: 60\norder: verse 1\n[Verse 1]\nHush(2) now(2)\n[Verse 2]\nSleep tight\n"
-  stdout = """
+  sheet = """
     page 1
       0:00.000 to 0:10.200  Hush now
         0:05.000  Hush
         0:07.000  now
 
     """
-  stderr = warned(["line 5: [Verse 2] isn't in the order, so it isn't sung"])
-  with_tool(() => {
-    expect run_command("--cues", input: song) == CommandResult { stdout, stderr }
-  })
+  expect_sheet(song, sheet, ["line 5: [Verse 2] isn't in the order, so it isn't sung"])
 }
 
 test "a # can be part of a title or a name" with scenarios {
@@ -164,7 +166,7 @@ test "a # can be part of a title or a name" with scenarios {
     rhythm: verse #1 #
     Sleep tight.
     """
-  stdout = """
+  sheet = """
     page 1
       0:00.000 to 0:12.200  Sleep tight.
         0:05.000  Sleep
@@ -174,8 +176,8 @@ test "a # can be part of a title or a name" with scenarios {
         0:10.000  now.
 
     """
+  expect_sheet(song, sheet)
   with_tool(() => {
-    expect run_command("--cues", input: song) == CommandResult { stdout }
     drawn = run_command("", input: song).stdout
     expect drawn.contains("<title>Lullaby in F# minor</title>")
     expect drawn.contains("<path id=\"g35\" d=\"M") and drawn.count("<use href=\"#g35\"") == 1
@@ -209,33 +211,53 @@ test "likely slips come once each, in the file's order, before late lines" with 
   })
 }
 
-// Expects one line, which leaves at this time. Each cue is a start in seconds, and a syllable.
-fn expect_one_line(typed: Str, shown: Str, leaves: Str, cues: [Str]) {
-  listed = cues.map(cue => "    0:{cue}\n").join("")
-  with_tool(() => {
-    expect run_command("--cues", input: "tempo: 60\n{typed}\n")
-      == CommandResult { stdout: "page 1\n  0:00.000 to 0:{leaves}  {shown}\n{listed}" }
-  })
+test "lone marks join their words" with scenarios {
+  sheet = """
+    page 1
+      0:00.000 to 0:10.200  « Dors ! » dit-il.
+        0:05.000  « Dors ! »
+        0:07.000  dit-
+        0:08.000  il.
+
+    """
+  expect_sheet("tempo: 60\n« Dors(2) ! » dit--il.\n", sheet)
 }
 
-test "lone marks join their words, and a lone ampersand is sung" with scenarios {
-  quoted = ["05.000  « Dors ! »", "07.000  dit-", "08.000  il."]
-  expect_one_line("« Dors(2) ! » dit--il.", "« Dors ! » dit-il.", leaves: "10.200", quoted)
-  asked = ["05.000  you", "06.000  &", "06.500  me ?"]
-  expect_one_line("you &(.5) me ?", "you & me ?", leaves: "08.700", asked)
+test "a lone ampersand is sung" with scenarios {
+  sheet = """
+    page 1
+      0:00.000 to 0:08.700  you & me ?
+        0:05.000  you
+        0:06.000  &
+        0:06.500  me ?
+
+    """
+  expect_sheet("tempo: 60\nyou &(.5) me ?\n", sheet)
 }
 
-test "an Icelandic lullaby can be sung, like an English one" with scenarios {
-  expect_one_line("Sof-ðu", "Sofðu", leaves: "08.200", ["05.000  Sof", "06.000  ðu"])
-  hushed = ["05.000  Hush,", "06.000  lit", "07.000  tle", "08.000  ba", "09.000  by"]
-  expect_one_line("Hush, lit-tle ba-by", "Hush, little baby", leaves: "11.200", hushed)
+test "a hyphen parts two syllables, and isn't shown" with scenarios {
+  sheet = """
+    page 1
+      0:00.000 to 0:11.200  Hush, little baby
+        0:05.000  Hush,
+        0:06.000  lit
+        0:07.000  tle
+        0:08.000  ba
+        0:09.000  by
+
+    """
+  expect_sheet("tempo: 60\nHush, lit-tle ba-by\n", sheet)
 }
 
-fn expect_sheet(song: Str, sheet: Str, warnings: [Text] = []) {
-  with_tool(() => {
-    expect run_command("--cues", input: song)
-      == CommandResult { stdout: sheet, stderr: warned(warnings) }
-  })
+test "an Icelandic lullaby can be sung" with scenarios {
+  sheet = """
+    page 1
+      0:00.000 to 0:08.200  Sofðu
+        0:05.000  Sof
+        0:06.000  ðu
+
+    """
+  expect_sheet("tempo: 60\nSof-ðu\n", sheet)
 }
 
 test "a line doesn't end with the first word of the next typed line" with scenarios {
@@ -244,7 +266,7 @@ test "a line doesn't end with the first word of the next typed line" with scenar
     All(2) is calm(3), all(2) is bright(2). _
     Round(2) yon vir(2)-gin mo(1.5)-ther(.5) and child(3).
     """
-  stdout = """
+  sheet = """
     page 1
       0:00.000 to 0:11.600  All is calm, all is bright.
         0:05.000  All
@@ -266,9 +288,7 @@ test "a line doesn't end with the first word of the next typed line" with scenar
         0:17.600  child.
 
     """
-  with_tool(() => {
-    expect run_command("--cues --rows 2", input: song) == CommandResult { stdout }
-  })
+  expect_sheet(song, sheet, options: "--rows 2")
 }
 
 test "an opening word doesn't get a row to itself" with scenarios {
@@ -694,10 +714,15 @@ test "a lone number is refused, with advice to spell it out" with scenarios {
   })
 }
 
-test "a mistake in the song exits with 1, and a missing file with 2" with scenarios {
+test "a mistake in the song exits with 1" with scenarios {
   with_tool(() => {
     expect run_command("--cues", input: "tempo: 60\nla _ ?\n")
       == refusal(1, "line 2: \"?\" has a syllable with no letters")
+  })
+}
+
+test "a missing file exits with 2" with scenarios {
+  with_tool(() => {
     expect run_command("x") == refusal(2, "\"x\": no such file or folder")
   })
 }
@@ -714,17 +739,28 @@ test "the limit on notes covers all of the parts together" with scenarios {
   })
 }
 
-test "the animation is printed or saved, but never over the song" with scenarios {
+test "the animation is printed or saved" with scenarios {
   with_tool(() => {
     printed = run_command("hush.song").stdout
     expect printed.starts_with("<svg ") and printed.contains("<desc>Hush, baby.</desc>")
     expect printed.count("id=\"dot\"") == 1 and printed.count("class=\"count\"") == 3
     expect run_command("hush.song -o hush.svg") == CommandResult {}
-    expect read_file("hush.svg") == printed
+    expect read_file("hush.svg") == printed and read_file("hush.song") == hush
+  })
+}
 
+test "the song is never overwritten" with scenarios {
+  with_tool(() => {
     expect run_command("hush.song -o ./hush.song") == refusal(2, "--out would overwrite the song")
+    expect read_file("hush.song") == hush
+  })
+}
+
+test "a song that's refused leaves the old output alone" with scenarios {
+  with_tool(() => {
+    write_file("hush.svg", "old")
     expect run_command("-o hush.svg", input: "") == refusal(1, "the song has nothing to sing")
-    expect read_file("hush.song") == hush and read_file("hush.svg") == printed
+    expect read_file("hush.svg") == "old"
   })
 }
 
@@ -794,8 +830,8 @@ test "the dot doesn't wait on a word of the coming verse" with scenarios {
         0:31.000  night.
 
     """
+  expect_sheet(song, sheet)
   with_tool(() => {
-    expect run_command("--cues", input: song) == CommandResult { stdout: sheet }
     dot = viewer.watch(run_command("", input: song).stdout).dot
     for time in [17_300.0, 17_600.0, 18_700.0] { expect dot.ball_at(time).opacity == 0.0 }
     for time in [16_000.0, 17_000.0, 20_000.0] { expect dot.ball_at(time).opacity == 1.0 }
@@ -819,8 +855,16 @@ test "an accent stays clear of the letters beside it" with scenarios {
 }
 
 test "accents don't change the beats" with scenarios {
-  sung = ["05.000  mī", "06.000  ļā", "07.000  dī", "08.000  ķis"]
-  expect_one_line("mī-ļā dī-ķis", "mīļā dīķis", leaves: "10.200", sung)
+  sheet = """
+    page 1
+      0:00.000 to 0:10.200  mīļā dīķis
+        0:05.000  mī
+        0:06.000  ļā
+        0:07.000  dī
+        0:08.000  ķis
+
+    """
+  expect_sheet("tempo: 60\nmī-ļā dī-ķis\n", sheet)
 }
 
 fn watch_words(typed: Str) -> Seen {
@@ -869,12 +913,12 @@ test "the SVG keeps every rule when the parts are sung in any order" (
 
 // In the tests above, a new part usually comes before a rhythm has grown intricate.
 test "the SVG keeps every rule when verses share a long rhythm" (
-  tune: List<Step>,
+  rhythm: List<Step>,
   words: List<Step>,
   third_rhythm: Pick,
 ) with scenarios {
   var steps: List<Step> = [:new_part]
-  steps.append(tune.filter(stays_in_part))
+  steps.append(rhythm.filter(stays_in_part))
   steps.push(:new_verse(1))
   steps.append(words.filter(stays_in_part))
   steps.push(:new_verse(third_rhythm))
@@ -883,10 +927,10 @@ test "the SVG keeps every rule when verses share a long rhythm" (
 
 // Holds are rare in the tests above, and a hold that's lent on is rarer still.
 test "the SVG keeps every rule when verses hold syllables, and lend them on" (
-  tune: List<Step>,
+  rhythm: List<Step>,
   verses: [FewSteps; 3],
 ) with scenarios {
-  var steps = [Step.word(:long, :dotted)] + tune.filter(stays_in_part)
+  var steps = [Step.word(:long, :dotted)] + rhythm.filter(stays_in_part)
   for lender, verse in verses {
     steps.push(:new_verse(lender))
     for step in verse.filter(stays_in_part) { steps.extend([step, :hold]) }

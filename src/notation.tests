@@ -153,8 +153,8 @@ test "any word before a repeat sign is read the same, whether or not it starts t
 }
 
 test "a word that runs over a borrowed repeat sign is told of the sign" {
-  tune = each("la |: la :|", "|: la :| la", "la _ |: _ la :|")
-  expect complaint("tempo: 90\n[a]\n{tune}\n[b]\nrhythm: a\nba-by")
+  rhythm = each("la |: la :|", "|: la :| la", "la _ |: _ la :|")
+  expect complaint("tempo: 90\n[a]\n{rhythm}\n[b]\nrhythm: a\nba-by")
     == "line 6: the word that stops at \"ba\" has to end before the repeat sign in its rhythm"
 }
 
