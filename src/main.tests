@@ -1,38 +1,11 @@
 // These tests run the real main on a simulated machine.
 import codec
 import server/scenarios { CommandResult, read_file, read_file_bytes, run_command, write_file }
+import ./command { expect_sheet, hush, no_tune, refusal, saved, warned, with_tool }
 import ./font { Lettering }
 import ./listener { Expected }
 import ./model { Order, Pick, Score, Slur, Step, Sung }
 import ./viewer { Seen }
-
-const hush = """
-  title: Hush
-  tempo: 60
-  Hush, ba-by(2).
-  """
-
-fn with_tool(scene: fn()) {
-  scenarios.run(main, autostart: false, files: [("hush.song", hush)], scene)
-}
-
-fn refusal(exit_code: u8, message: Str) -> CommandResult {
-  CommandResult { exit_code, stderr: "bouncing-dot: {message}\n" }
-}
-
-fn warned(messages: [Text]) -> Text {
-  messages.map(message => "bouncing-dot: warning: {message}\n").join("")
-}
-
-// The song is given on standard input, and then as a file.
-fn expect_sheet(song: Str, sheet: Str, warnings: [Text] = [], options: Str = "") {
-  expected = CommandResult { stdout: sheet, stderr: warned(warnings) }
-  with_tool(() => {
-    expect run_command("--cues {options}", input: song) == expected
-    write_file("given.song", song)
-    expect run_command("given.song --cues {options}") == expected
-  })
-}
 
 test "the cue sheet says what happens when" with scenarios {
   sheet = """
@@ -670,11 +643,6 @@ test "--sound gives the same picture and warnings, with the WAV inside" with sce
     expect sounded.stdout.contains("src=\"data:audio/wav;base64,{codec.base64(saved("out"))}\"")
   })
 }
-
-fn saved(name: Str) -> List<u8> { read_file_bytes(name) else panic("nothing was saved") }
-
-const no_tune =
-  "nothing that's sung has a tune, so there's no sound. Add a line such as \"tune: C D E\""
 
 test "a song that can't be sounded is refused, with no warnings and no output" with scenarios {
   option = each("--wav", "--sound")
