@@ -64,6 +64,11 @@ pub type Step =
   | new_verse(rhythm: Pick)
   | tune(Slur)
 
+// For a test in which each step is costly. One can add seconds of sound, all to be listened to.
+pub type FewSteps = List<Step> where it.size <= 12
+
+pub type LeadSeconds = Int where 0 <= it <= 7
+
 pub data Tone { pitch: Text, start: Int, end: Int }
 
 pub data Sung {
