@@ -1,7 +1,7 @@
-// These tests run the real main on a simulated machine.
+// Fixed cases of options, files and exit codes. Those about what a song says are in cases/.
 import codec
-import server/scenarios { CommandResult, read_file, read_file_bytes, run_command, write_file }
-import ./command { expect_sheet, hush, no_tune, refusal, saved, warned, with_tool }
+import server/scenarios { CommandResult, read_file, run_command, write_file }
+import ./command { expect_sheet, hush, no_tune, refusal, saved, with_tool }
 import ./listener { Expected }
 import ./spacing { as_read, letter_gaps }
 import ./viewer { Seen }
@@ -16,301 +16,6 @@ test "the cue sheet says what happens when" with scenarios {
 
     """
   expect_sheet(hush, sheet)
-}
-
-test "a line that can't be shown early enough is reported" with scenarios {
-  quick = "tempo: 60\n[a]\nOne\n[b]\ntwo(1.5)\n[c]\nthree"
-  with_tool(() => {
-    late = run_command("--rows 2", input: quick)
-    expect late.exit_code == 0 and late.stdout.contains("three")
-    expect late.stderr
-      == "bouncing-dot: warning: line 7: \"three\" at 0:07.500 is shown 1.5s ahead, not 2s\n"
-    expect run_command("--rows 2 --lead 1.5s", input: quick).stderr == ""
-    expect run_command("--rows 3 --lead 30s", input: quick).stderr == ""
-  })
-}
-
-test "a misspelled setting is sung, with a warning" with scenarios {
-  song = "tempo: 60\n[chorus]\nHush(2) now(2)\n[v2]\nrythm: chorus\nSleep tight\n"
-  sheet = """
-    page 1
-      0:00.000 to 0:14.200  Hush now
-        0:05.000  Hush
-        0:07.000  now
-      0:00.000 to 0:14.200  rythm: chorus Sleep tight
-        0:09.000  rythm:
-        0:10.000  chorus
-        0:11.000  Sleep
-        0:12.000  tight
-
-    """
-  expect_sheet(song, sheet, ["line 5: \"rythm:\" isn't a setting, so it's sung"])
-}
-
-test "a label is one word of letters, however its accents and spaces are typed" with scenarios {
-  word = each("Chorus", "A", "Refrão", "Refra\u{303}o")
-  line = each("{word}:", " \t{word}: la said: la", "{word}\u{a0} :la")
-  with_tool(() => {
-    ran = run_command("--cues", input: "tempo: 60\n{line}")
-    expect ran.exit_code == 0
-    expect ran.stderr == warned(["line 2: \"{word}:\" isn't a setting, so it's sung"])
-  })
-}
-
-test "other colons bring no warning" with scenarios {
-  line = each(
-    "She said: hush",
-    "Hush(1): sleep",
-    "Cho-rus: sleep",
-    "Don't: sleep",
-    "2nd: sleep",
-    ":hush",
-    "hush # Chorus: softly",
-    "|: hush\nnow :|",
-    "|: hush\nnow :|x3 said:",
-  )
-  with_tool(() => {
-    ran = run_command("--cues", input: "tempo: 60\n{line}")
-    expect ran.exit_code == 0 and ran.stderr == ""
-  })
-}
-
-test "the word \"tune\" is sung before a repeat sign" with scenarios {
-  song = """
-    tempo: 60
-    |: Hum a lit-tle
-    tune :|
-    """
-  sheet = """
-    page 1
-      0:00.000 to 0:16.200  Hum a little tune Hum a little tune
-        0:05.000  Hum
-        0:06.000  a
-        0:07.000  lit
-        0:08.000  tle
-        0:09.000  tune
-        0:10.000  Hum
-        0:11.000  a
-        0:12.000  lit
-        0:13.000  tle
-        0:14.000  tune
-
-    """
-  expect_sheet(song, sheet)
-}
-
-test "a tune can start with a bar line, straight after its colon" with scenarios {
-  song = """
-    tempo: 60
-    tune:| C D |
-    Hush now.
-    """
-  sheet = """
-    page 1
-      0:00.000 to 0:08.200  Hush now.
-        0:05.000  Hush  C4
-        0:06.000  now.  D4
-
-    """
-  expect_sheet(song, sheet)
-}
-
-test "a verse that the order leaves out brings a warning" with scenarios {
-  song = "tempo: 60\norder: verse 1\n[Verse 1]\nHush(2) now(2)\n[Verse 2]\nSleep tight\n"
-  sheet = """
-    page 1
-      0:00.000 to 0:10.200  Hush now
-        0:05.000  Hush
-        0:07.000  now
-
-    """
-  expect_sheet(song, sheet, ["line 5: [Verse 2] isn't in the order, so it isn't sung"])
-}
-
-test "a # can be part of a title or a name" with scenarios {
-  song = """
-    title: Lullaby in F# minor # a comment
-    tempo: 60
-    order: verse #2, Verse #1 # backwards
-    [Verse #1]#first
-    Hush(2) now.#softly
-    [Verse #2]
-    rhythm: verse #1 #
-    Sleep tight.
-    """
-  sheet = """
-    page 1
-      0:00.000 to 0:12.200  Sleep tight.
-        0:05.000  Sleep
-        0:07.000  tight.
-      0:00.000 to 0:12.200  Hush now.
-        0:08.000  Hush
-        0:10.000  now.
-
-    """
-  expect_sheet(song, sheet)
-  with_tool(() => {
-    drawn = run_command("", input: song).stdout
-    expect drawn.contains("<title>Lullaby in F# minor</title>")
-    expect drawn.contains("<path id=\"g35\" d=\"M") and drawn.count("<use href=\"#g35\"") == 1
-  })
-}
-
-test "likely slips come once each, in the file's order, before late lines" with scenarios {
-  song = """
-    tempo: 60
-    order: b, a, b
-    [Old  TUNE]
-    Unsung:
-    [a]
-    rhythm: old tune
-    One:
-    [pause]
-    _
-    [b]
-    Two:
-    """
-  with_tool(() => {
-    ran = run_command(each("--rows 2", "--rows 2 --cues"), input: song)
-    expect ran.exit_code == 0
-    expect ran.stderr == warned([
-      "line 3: [Old  TUNE] isn't in the order, so it isn't sung",
-      "line 7: \"One:\" isn't a setting, so it's sung",
-      "line 8: [pause] isn't in the order, so it isn't sung",
-      "line 11: \"Two:\" isn't a setting, so it's sung",
-      "line 11: \"Two:\" at 0:07.000 is shown 1s ahead, not 2s",
-    ])
-  })
-}
-
-test "lone marks join their words" with scenarios {
-  sheet = """
-    page 1
-      0:00.000 to 0:10.200  « Dors ! » dit-il.
-        0:05.000  « Dors ! »
-        0:07.000  dit-
-        0:08.000  il.
-
-    """
-  expect_sheet("tempo: 60\n« Dors(2) ! » dit--il.\n", sheet)
-}
-
-test "a lone ampersand is sung" with scenarios {
-  sheet = """
-    page 1
-      0:00.000 to 0:08.700  you & me ?
-        0:05.000  you
-        0:06.000  &
-        0:06.500  me ?
-
-    """
-  expect_sheet("tempo: 60\nyou &(.5) me ?\n", sheet)
-}
-
-test "a hyphen parts two syllables, and isn't shown" with scenarios {
-  sheet = """
-    page 1
-      0:00.000 to 0:11.200  Hush, little baby
-        0:05.000  Hush,
-        0:06.000  lit
-        0:07.000  tle
-        0:08.000  ba
-        0:09.000  by
-
-    """
-  expect_sheet("tempo: 60\nHush, lit-tle ba-by\n", sheet)
-}
-
-test "an Icelandic lullaby can be sung" with scenarios {
-  sheet = """
-    page 1
-      0:00.000 to 0:08.200  Sofðu
-        0:05.000  Sof
-        0:06.000  ðu
-
-    """
-  expect_sheet("tempo: 60\nSof-ðu\n", sheet)
-}
-
-test "a line doesn't end with the first word of the next typed line" with scenarios {
-  song = """
-    tempo: 100
-    All(2) is calm(3), all(2) is bright(2). _
-    Round(2) yon vir(2)-gin mo(1.5)-ther(.5) and child(3).
-    """
-  sheet = """
-    page 1
-      0:00.000 to 0:11.600  All is calm, all is bright.
-        0:05.000  All
-        0:06.200  is
-        0:06.800  calm,
-        0:08.600  all
-        0:09.800  is
-        0:10.400  bright.
-      0:00.000 to 0:17.000  Round yon virgin
-        0:12.200  Round
-        0:13.400  yon
-        0:14.000  vir
-        0:15.200  gin
-    page 2
-      0:12.200 to 0:20.600  mother and child.
-        0:15.800  mo
-        0:16.700  ther
-        0:17.000  and
-        0:17.600  child.
-
-    """
-  expect_sheet(song, sheet, options: "--rows 2")
-}
-
-test "an opening word doesn't get a row to itself" with scenarios {
-  song = """
-    tempo: 100
-    Oh, give me a home(2) where(.5) the(.5) buf-fa-lo roam(2),
-    """
-  sheet = """
-    page 1
-      0:00.000 to 0:13.400  Oh, give me a home
-        0:05.000  Oh,
-        0:05.600  give
-        0:06.200  me
-        0:06.800  a
-        0:07.400  home
-      0:00.000 to 0:13.400  where the buffalo roam,
-        0:08.600  where
-        0:08.900  the
-        0:09.200  buf
-        0:09.800  fa
-        0:10.400  lo
-        0:11.000  roam,
-
-    """
-  expect_sheet(song, sheet)
-}
-
-test "a rest can part an opening word from the next" with scenarios {
-  song = """
-    tempo: 100
-    Oh, _ give me a home(2) where(.5) the(.5) buf-fa-lo roam(2),
-    """
-  sheet = """
-    page 1
-      0:00.000 to 0:14.000  Oh,
-        0:05.000  Oh,
-      0:00.000 to 0:14.000  give me a home where the buffalo roam,
-        0:06.200  give
-        0:06.800  me
-        0:07.400  a
-        0:08.000  home
-        0:09.200  where
-        0:09.500  the
-        0:09.800  buf
-        0:10.400  fa
-        0:11.000  lo
-        0:11.600  roam,
-
-    """
-  expect_sheet(song, sheet)
 }
 
 test "the cue sheet gives each syllable's pitch" with scenarios {
@@ -406,43 +111,6 @@ test "pitches follow the order and the repeats" with scenarios {
 
     """
   expect_sheet(song, sheet)
-}
-
-test "a part with no tune brings a warning, in a song that has one" with scenarios {
-  song = "tempo: 60\n[sung]\ntune: E C\nHush now.\n[spoken]\nGood night.\n"
-  sheet = """
-    page 1
-      0:00.000 to 0:10.200  Hush now.
-        0:05.000  Hush  E4
-        0:06.000  now.  C4
-      0:00.000 to 0:10.200  Good night.
-        0:07.000  Good
-        0:08.000  night.
-
-    """
-  expect_sheet(song, sheet, ["line 5: this part has no tune, so it's silent"])
-}
-
-test "only sung parts with syllables are called silent, and only for a sung tune" with scenarios {
-  silent = "this part has no tune, so it's silent"
-  unsung = "isn't in the order, so it isn't sung"
-  (song, messages): (Str, List<Text>) = each(
-    (
-      "Hush:\n[a]\ntune: C\nla",
-      ["line 1: {silent}", "line 2: \"Hush:\" isn't a setting, so it's sung"],
-    ),
-    (
-      "order: b, a, b\n[a]\ntune: C\nla\n[b]\nlo(4)\n[c]\nlu",
-      ["line 6: {silent}", "line 8: [c] {unsung}"],
-    ),
-    ("[a]\ntune: C\nla\n[pause]\n_\n[b]\nrhythm: a\nlo", []),
-    ("order: b\n[a]\ntune: C\nla\n[b]\nlo", ["line 3: [a] {unsung}"]),
-    ("[pause]\ntune:\n_\n[a]\nla", []),
-  )
-  with_tool(() => {
-    ran = run_command("--cues", input: "tempo: 60\n{song}")
-    expect ran.exit_code == 0 and ran.stderr == warned(messages)
-  })
 }
 
 test "a wrong count or a bad pitch exits with 1" with scenarios {
@@ -674,13 +342,6 @@ test "only one kind of output can be asked for" with scenarios {
   })
 }
 
-test "a lone number is refused, with advice to spell it out" with scenarios {
-  with_tool(() => {
-    expect run_command("--cues", input: "tempo: 60\n1, 2, buck-le my shoe\n")
-      == refusal(1, "line 2: \"1,\" has a syllable with no letters. To sing a number, spell it out")
-  })
-}
-
 test "a mistake in the song exits with 1" with scenarios {
   with_tool(() => {
     expect run_command("--cues", input: "tempo: 60\nla _ ?\n")
@@ -819,19 +480,6 @@ test "an accent stays clear of the letters beside it" with scenarios {
   with_tool(() => {
     expect as_read(shown.replace(" ", ""), letter_gaps(watch_words(typed).syllables)) == shown
   })
-}
-
-test "accents don't change the beats" with scenarios {
-  sheet = """
-    page 1
-      0:00.000 to 0:10.200  mīļā dīķis
-        0:05.000  mī
-        0:06.000  ļā
-        0:07.000  dī
-        0:08.000  ķis
-
-    """
-  expect_sheet("tempo: 60\nmī-ļā dī-ķis\n", sheet)
 }
 
 fn watch_words(typed: Str) -> Seen {
