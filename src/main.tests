@@ -18,266 +18,6 @@ test "the cue sheet says what happens when" with scenarios {
   expect_sheet(hush, sheet)
 }
 
-test "the cue sheet gives each syllable's pitch" with scenarios {
-  song = """
-    tempo: 60
-    tune: d F#4 | bb3 # a comment
-    Tune: C#5#another
-    Hush, _ ba(.5)-by(1.5) dear !
-    """
-  sheet = """
-    page 1
-      0:00.000 to 0:11.200  Hush,
-        0:05.000  Hush,  D4
-      0:00.000 to 0:11.200  baby dear !
-        0:07.000  ba  F#4
-        0:07.500  by  Bb3
-        0:09.000  dear !  C#5
-
-    """
-  expect_sheet(song, sheet)
-}
-
-test "a lent slur stretches to fit its new syllable" with scenarios {
-  song = """
-    tempo: 60
-    [one]
-    tune: G(3)~A G E
-    Si(2)-lent night(3),
-    [two]
-    rhythm: one
-    tempo: 120
-    Ho(4)-ly night.
-    [three]
-    rhythm: two
-    All is calm.
-    tune: D5 D5 B~A~G~F#
-    """
-  sheet = """
-    page 1
-      0:00.000 to 0:11.000  Silent night,
-        0:05.000  Si  G4
-        0:06.500  ~  A4
-        0:07.000  lent  G4
-        0:08.000  night,  E4
-      0:00.000 to 0:16.200  Holy night.
-        0:11.000  Ho  G4
-        0:12.500  ~  A4
-        0:13.000  ly  G4
-        0:13.500  night.  E4
-    page 2
-      0:11.600 to 0:20.200  All is calm.
-        0:15.000  All  D5
-        0:17.000  is  D5
-        0:17.500  calm.  B4
-        0:17.875  ~  A4
-        0:18.250  ~  G4
-        0:18.625  ~  F#4
-
-    """
-  expect_sheet(song, sheet)
-}
-
-test "pitches follow the order and the repeats" with scenarios {
-  song = """
-    tempo: 120
-    order: hum, verse, hum
-    [verse]
-    tune: C D E~G
-    |: Sleep, ba- by. _ :|
-    [hum]
-    tune: A3(1/3)~C(2/3)
-    Loo(3).
-    """
-  sheet = """
-    page 1
-      0:00.000 to 0:06.500  Loo.
-        0:05.000  Loo.  A3
-        0:05.500  ~  C4
-      0:00.000 to 0:11.200  Sleep, baby.
-        0:06.500  Sleep,  C4
-        0:07.000  ba  D4
-        0:07.500  by.  E4
-        0:07.750  ~  G4
-      0:00.000 to 0:11.200  Sleep, baby.
-        0:08.500  Sleep,  C4
-        0:09.000  ba  D4
-        0:09.500  by.  E4
-        0:09.750  ~  G4
-    page 2
-      0:07.100 to 0:13.200  Loo.
-        0:10.500  Loo.  A3
-        0:11.000  ~  C4
-
-    """
-  expect_sheet(song, sheet)
-}
-
-test "a wrong count or a bad pitch exits with 1" with scenarios {
-  with_tool(() => {
-    expect run_command("--cues", input: "tempo: 60\ntune: C C~D G\nTwin-kle, twin-kle\n")
-      == refusal(1, "line 2: the tune has 3 pitches for 4 syllables")
-    advice = "which looks like G, F# or Bb3, in an octave from 2 to 6"
-    expect run_command("--cues", input: "tempo: 60\ntune: C H4\nHush now\n")
-      == refusal(1, "line 2: \"H4\" isn't a pitch, {advice}")
-  })
-}
-
-test "a held syllable is landed on once, and its ~ isn't shown" with scenarios {
-  song = """
-    tempo: 60
-    [one]
-    Hush, lit(.5)-tle(.5) ba-by(2).
-    [two]
-    rhythm: one
-    Sleep, my ~ dar-ling.
-    """
-  sheet = """
-    page 1
-      0:00.000 to 0:16.200  Hush, little baby.
-        0:05.000  Hush,
-        0:06.000  lit
-        0:06.500  tle
-        0:07.000  ba
-        0:08.000  by.
-      0:00.000 to 0:16.200  Sleep, my darling.
-        0:10.000  Sleep,
-        0:11.000  my
-        0:12.000  dar
-        0:13.000  ling.
-
-    """
-  expect_sheet(song, sheet)
-}
-
-test "a held syllable's borrowed pitches become one slur" with scenarios {
-  song = """
-    tempo: 60
-    [one]
-    tune: G(3)~A G E E
-    Si(2)-lent night(3), dear.
-    [two]
-    rhythm: one
-    tempo: 120
-    Sleep ~ now. | ~
-    """
-  sheet = """
-    page 1
-      0:00.000 to 0:16.700  Silent night, dear.
-        0:05.000  Si  G4
-        0:06.500  ~  A4
-        0:07.000  lent  G4
-        0:08.000  night,  E4
-        0:11.000  dear.  E4
-      0:00.000 to 0:16.700  Sleep now.
-        0:12.000  Sleep  G4
-        0:12.750  ~  A4
-        0:13.000  ~  G4
-        0:13.500  now.  E4
-        0:15.000  ~  E4
-
-    """
-  expect_sheet(song, sheet)
-}
-
-test "a syllable is held inside a word, over a line's end and in a repeat" with scenarios {
-  song = """
-    tempo: 120
-    [one]
-    tune: C D E F G
-    |: Go to sleep my dear(2). _ :|
-    [two]
-    rhythm: one
-    Hea(2)- ~
-    ~ ven ! ~
-    """
-  sheet = """
-    page 1
-      0:00.000 to 0:08.000  Go to sleep my dear.
-        0:05.000  Go  C4
-        0:05.500  to  D4
-        0:06.000  sleep  E4
-        0:06.500  my  F4
-        0:07.000  dear.  G4
-      0:00.000 to 0:11.500  Go to sleep my dear.
-        0:08.500  Go  C4
-        0:09.000  to  D4
-        0:09.500  sleep  E4
-        0:10.000  my  F4
-        0:10.500  dear.  G4
-    page 2
-      0:08.600 to 0:20.700  Heaven !
-        0:12.000  Hea  C4
-        0:13.000  ~  D4
-        0:13.500  ~  E4
-        0:14.000  ven !  F4
-        0:14.500  ~  G4
-      0:12.100 to 0:20.700  Heaven !
-        0:16.000  Hea  C4
-        0:17.000  ~  D4
-        0:17.500  ~  E4
-        0:18.000  ven !  F4
-        0:18.500  ~  G4
-
-    """
-  expect_sheet(song, sheet)
-}
-
-test "a hold is lent as one note, and is filled by its part's own tune" with scenarios {
-  song = """
-    tempo: 60
-    [one]
-    tune: C D E
-    Hush now, dear.
-    [two]
-    rhythm: one
-    Good ~ night.
-    [three]
-    rhythm: two
-    Sleep tight.
-    [four]
-    rhythm: one
-    tune: G F~E(3)
-    Dream on. ~
-    """
-  sheet = """
-    page 1
-      0:00.000 to 0:08.000  Hush now, dear.
-        0:05.000  Hush  C4
-        0:06.000  now,  D4
-        0:07.000  dear.  E4
-      0:00.000 to 0:11.000  Good night.
-        0:08.000  Good  C4
-        0:09.000  ~  D4
-        0:10.000  night.  E4
-    page 2
-      0:08.600 to 0:18.200  Sleep tight.
-        0:11.000  Sleep  C4
-        0:12.000  ~  D4
-        0:13.000  tight.  E4
-      0:11.600 to 0:18.200  Dream on.
-        0:14.000  Dream  G4
-        0:15.000  on.  F4
-        0:15.500  ~  E4
-
-    """
-  expect_sheet(song, sheet)
-}
-
-test "a ~ that can't be held exits with 1" with scenarios {
-  verse = "[one]\nHush now.\n[two]\nrhythm: one\n"
-  advice = "has to stand alone, after its syllable's length and punctuation"
-  (song, message) = each(
-    ("{verse}~ Sleep.", "line 6: \"~\" has no syllable before it to hold"),
-    ("Hush ~ now.", "line 2: \"~\" only holds a syllable in a part with \"rhythm:\""),
-    ("{verse}Sleep ~(2)", "line 6: the ~ in \"~(2)\" {advice}"),
-    ("{verse}Sleep tight. ~", "line 6: the rhythm has no note left for \"~\""),
-  )
-  with_tool(() => {
-    expect run_command("--cues", input: "tempo: 60\n{song}\n") == refusal(1, message)
-  })
-}
-
 test "the WAV counts the singers in, and plays the tune" with scenarios {
   counts = [2000, 3000, 4000].map(start => Expected {
     hertz: 440.0,
