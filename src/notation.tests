@@ -1,4 +1,5 @@
 import ./model { Order, Score, Step }
+import ./samples
 import ./unfold
 
 fn complaint(text: Str) -> Text {
@@ -64,7 +65,7 @@ test "a word that shares its line with brackets is sung, or the line is refused"
 }
 
 test "a comment ends at a soft line break" {
-  expect unfold.unfold(read_song("tempo: 90\nhush # softly\u{2028}ba-by")).size == 3
+  expect samples.notes("hush # softly\u{2028}ba-by").size == 3
 }
 
 table LineEnd         | written: Str {
@@ -178,7 +179,7 @@ test "a lone mark is refused inside an unfinished word" {
 
 // Each syllable as it's sung, with its pitches.
 fn tuned(text: Str) -> Text {
-  lyrics = unfold.unfold(read_song("tempo: 90\n{text}")).filter_map(note => note.lyric)
+  lyrics = samples.notes(text).filter_map(note => note.lyric)
   lyrics
     .map(lyric => "{lyric.lettering.text}={lyric.pitches.map(share => "{share.pitch}").join("~")}")
     .join(" ")

@@ -1,12 +1,8 @@
 import ./cues
-import ./notation
-import ./unfold
-
-fn planned(words: Str, rows: Rows, lead: Size) -> Show {
-  plan(unfold.unfold(notation.read_song("tempo: 120\n{words}")), rows, lead)
-}
+import ./samples { planned }
 
 const boat = """
+  tempo: 120
   Row, row, row(2/3) your(1/3) boat,
   Gent(2/3)-ly(1/3) down(2/3) the(1/3) stream(2).
   |: Mer(1/3)-ri(1/3)-ly(1/3), :|x4
@@ -22,7 +18,7 @@ fn Show.words(self) -> Text {
 }
 
 test "phrases share a row only when a line would be late, and the narrowest go first" {
-  song = "Good-night!\nSleep!\nHush!\nSweet dreams!"
+  song = "tempo: 120\nGood-night!\nSleep!\nHush!\nSweet dreams!"
   expect planned(song, rows: 3, lead: 1000).words() == "Goodnight! / Sleep! / Hush! / Sweet dreams!"
   expect planned(song, rows: 3, lead: 1001).words() == "Goodnight! / Sleep! Hush! / Sweet dreams!"
 }

@@ -1,9 +1,6 @@
-import ./notation
-import ./unfold
+import ./samples
 
-fn planned(words: Str, lead: Size = 2000) -> Soundtrack {
-  plan(show.plan(unfold.unfold(notation.read_song("tempo: 60\n{words}")), 4, lead))
-}
+fn planned(words: Str, lead: Size = 2000) -> Soundtrack { plan(samples.planned(words, lead: lead)) }
 
 fn listed(tones: [Tone]) -> Text {
   tones.map(tone => "{tone.pitch} {tone.start}-{tone.end}").join(", ")

@@ -1,7 +1,7 @@
-import ./notation
+import ./samples
 
 fn sung(words: Str, max_notes: Size = 1000) -> Text {
-  notes = unfold(notation.read_song("tempo: 90\n{words}"), max_notes)
+  notes = samples.notes(words, max_notes)
   notes.map(note => note.lyric?.lettering.text else "_").join(" ")
 }
 
@@ -10,7 +10,7 @@ expect sung("|: a |: b :|x3\nc :|") == "a b b b c a b b b c"
 expect sung("_ _") fails Problem { source_line: none, message: "the song has nothing to sing" }
 
 test "a repeat goes back to the tempo that it began with" {
-  notes = unfold(notation.read_song("tempo: 90\n|: a\ntempo: 60\nb :| c"))
+  notes = samples.notes("tempo: 90\n|: a\ntempo: 60\nb :| c")
   expect notes.map(note => note.tempo.top) == [90, 60, 90, 60, 60]
 }
 
@@ -45,14 +45,14 @@ expect sung("order: Verse  1, chorus\norder: chorus\n[chorus]\nc\n[verse 1]\nv\n
 
 test "a verse borrows another's lengths, rests and repeats" {
   text = "tempo: 90\n[one]\n_(4) |: a(2) b(3) _ :|\n[two]\nrhythm: one\ntempo: 60\nx-y(5)"
-  notes = unfold(notation.read_song(text))[7..]
+  notes = samples.notes(text)[7..]
   expect notes.map(note => "{note.lyric?.lettering.text else "_"}{note.beats.top}").join(" ")
     == "_4 x2 y5 _1 x2 y5 _1"
   expect notes.all(note => note.tempo.top == 60)
 }
 
 test "a part ends only on the last time through its repeat" {
-  notes = unfold(notation.read_song("tempo: 90\n|: a-b c\nd :| _"))
+  notes = samples.notes("|: a-b c\nd :| _")
   expect notes.filter_map(note => note.lyric?.ending.name).join(" ")
     == "mid_word word typed_line typed_line mid_word word typed_line part"
 }

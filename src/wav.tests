@@ -1,12 +1,9 @@
 import ./listener { Expected }
-import ./notation
-import ./show
-import ./unfold
+import ./samples
 
 test "every pitch is in tune, and neither clicks nor clips, however short or long it is" {
   name = "{each("C", "D", "E", "F", "G", "A", "B")}{each("", "#", "b")}{each(2..=6)}"
-  song = "tempo: 60\ntune: {name} {name} {name}~{name}\nla(.001) la(.013) la(1.4)"
-  planned = show.plan(unfold.unfold(notation.read_song(song)), 4, 2000)
+  planned = samples.planned("tune: {name} {name} {name}~{name}\nla(.001) la(.013) la(1.4)")
   hertz = planned.syllables[0].tones[0].pitch.hertz()
 
   var sounds =
