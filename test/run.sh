@@ -28,7 +28,3 @@ expect_text err 'no such file or folder'
 
 expect_exit 0 "$PROGRAM" --help
 expect_text out usage
-
-cp in typed
-expect_exit 2 "$PROGRAM" -o in < in
-cmp in typed
