@@ -73,6 +73,11 @@ test "a word opens a phrase if it's the first on its typed line, or follows a se
   expect ends_with_tie("{before} la, la")
 }
 
+test "when a repeat goes back, its first word follows the one that was just sung" {
+  syllables = samples.timed("Now |: sleep tight. :|")
+  expect not is_tied_to_next(syllables, 1, 10_000) and is_tied_to_next(syllables, 3, 10_000)
+}
+
 test "no other word opens a phrase" {
   before = each(
     "la{each("", ",", ";", ":", " —", "”")}",

@@ -47,6 +47,13 @@ test "the limit on notes covers all of the parts together" with scenarios {
   })
 }
 
+test "the limit on notes counts each pitch of a slur" with scenarios {
+  with_tool(() => {
+    expect run_command("--cues --max-notes 4", input: "tempo: 60\ntune: C~D~E F\nHush _ now\n")
+      == refusal(1, "the song unfolds to more than 4 notes. If it should, raise --max-notes")
+  })
+}
+
 test "the animation is printed or saved" with scenarios {
   with_tool(() => {
     printed = run_command("hush.song").stdout

@@ -82,3 +82,73 @@ test "a rest can part an opening word from the next" with scenarios {
     """
   expect_sheet(song, sheet)
 }
+
+test "a line breaks at the signs of nested repeats" with scenarios {
+  song = """
+    tempo: 120
+    |: Hush, |: loo :|x3
+    tempo: 60
+    lay. :|
+    """
+  sheet = """
+    page 1
+      0:00.000 to 0:12.200  Hush,
+        0:05.000  Hush,
+      0:00.000 to 0:12.200  loo loo loo lay.
+        0:05.500  loo
+        0:06.000  loo
+        0:06.500  loo
+        0:07.000  lay.
+      0:00.000 to 0:12.200  Hush,
+        0:08.000  Hush,
+      0:00.000 to 0:12.200  loo loo loo lay.
+        0:08.500  loo
+        0:09.000  loo
+        0:09.500  loo
+        0:10.000  lay.
+
+    """
+  expect_sheet(song, sheet)
+}
+
+test "a long pause breaks a line, but not inside a word" with scenarios {
+  song = """
+    tempo: 60
+    Hush _(4) now ba- _(4) by
+    """
+  sheet = """
+    page 1
+      0:00.000 to 0:21.200  Hush
+        0:08.000  Hush
+      0:00.000 to 0:21.200  now baby
+        0:13.000  now
+        0:14.000  ba
+        0:19.000  by
+
+    """
+  expect_sheet(song, sheet, options: "--lead 8s")
+}
+
+test "short lines share a row to keep a later one in time" with scenarios {
+  song = """
+    tempo: 120
+    Good-night!
+    Sleep!
+    Hush!
+    Sweet dreams!
+    """
+  sheet = """
+    page 1
+      0:00.000 to 0:09.200  Goodnight!
+        0:05.000  Good
+        0:05.500  night!
+      0:00.000 to 0:09.200  Sleep! Hush!
+        0:06.000  Sleep!
+        0:06.500  Hush!
+      0:00.000 to 0:09.200  Sweet dreams!
+        0:07.000  Sweet
+        0:07.500  dreams!
+
+    """
+  expect_sheet(song, sheet, options: "--rows 3 --lead 1001ms")
+}

@@ -150,9 +150,53 @@ test "a ~ that can't be held exits with 1" with scenarios {
     ("{verse}~ Sleep.", "line 6: \"~\" has no syllable before it to hold"),
     ("Hush ~ now.", "line 2: \"~\" only holds a syllable in a part with \"rhythm:\""),
     ("{verse}Sleep ~(2)", "line 6: the ~ in \"~(2)\" {advice}"),
+    (
+      "[one]\nHush _ now.\n[two]\nrhythm: one\nSleep ~",
+      "line 6: \"~\" can't hold a syllable over the rest in its rhythm",
+    ),
     ("{verse}Sleep tight. ~", "line 6: the rhythm has no note left for \"~\""),
   )
   with_tool(() => {
     expect run_command("--cues", input: "tempo: 60\n{song}\n") == refusal(1, message)
   })
+}
+
+test "a hold is timed by its own tempos, and lent by its beats" with scenarios {
+  song = """
+    tempo: 60
+    [one]
+    tune: C D~E F
+    Hush now, dear.
+    [two]
+    rhythm: one
+    Lul-
+    tempo: 30
+    ~
+    tempo: 60
+    ly.
+    [three]
+    rhythm: two
+    Sleep tight.
+    """
+  sheet = """
+    page 1
+      0:00.000 to 0:08.000  Hush now, dear.
+        0:05.000  Hush  C4
+        0:06.000  now,  D4
+        0:06.500  ~  E4
+        0:07.000  dear.  F4
+      0:00.000 to 0:13.200  Lully.
+        0:08.000  Lul  C4
+        0:09.000  ~  D4
+        0:10.000  ~  E4
+        0:11.000  ly.  F4
+    page 2
+      0:08.600 to 0:16.200  Sleep tight.
+        0:12.000  Sleep  C4
+        0:13.000  ~  D4
+        0:13.500  ~  E4
+        0:14.000  tight.  F4
+
+    """
+  expect_sheet(song, sheet)
 }

@@ -134,3 +134,28 @@ test "likely slips come once each, in the file's order, before late lines" with 
     ])
   })
 }
+
+test "a late line is still in the cue sheet" with scenarios {
+  song = """
+    tempo: 60
+    [a]
+    One
+    [b]
+    two(1.5)
+    [c]
+    three
+    """
+  sheet = """
+    page 1
+      0:00.000 to 0:06.000  One
+        0:05.000  One
+      0:00.000 to 0:08.700  two
+        0:06.000  two
+    page 2
+      0:06.000 to 0:09.700  three
+        0:07.500  three
+
+    """
+  late = "line 7: \"three\" at 0:07.500 is shown 1.5s ahead, not 2s"
+  expect_sheet(song, sheet, [late], options: "--rows 2")
+}
