@@ -2,7 +2,7 @@
 import ./fraction { Fraction }
 import ./hold
 import ./problem { Problem }
-import ./song { Excerpt, Lyric, Mark, Note, Part, Share }
+import ./song { Ending, Excerpt, Lyric, Mark, Note, Part, Share }
 import ./tokens { Mistake, Token }
 
 pub type Draft {
@@ -45,7 +45,7 @@ pub fn Draft.add_line(edit self, line: [Token], tempo: Fraction, source_line: In
     }
   }
 
-  @end_typed_line()
+  @set_ending(:typed_line)
 }
 
 fn as_typed(token: Token, tempo: Fraction, source_line: Int) -> Mark {
@@ -189,17 +189,17 @@ fn Draft.add_mark(edit self, take mark: Mark, source_line: Int) {
   }
 }
 
-// A repeat sign marks a phrase as clearly as the end of a typed line does.
 fn Draft.add_repeat_sign(edit self, take sign: Mark) {
   @check_word_is_finished()
-  @end_typed_line()
+  @set_ending(:repeat_sign)
   @marks.push(sign)
 }
 
-fn Draft.end_typed_line(edit self) {
+// Notes what follows the last syllable, unless its word goes on or something else came first.
+fn Draft.set_ending(edit self, ending: Ending) {
   at = @last_syllable else return
   if edit @marks[at] is :note(note) and edit note.lyric is some(lyric) and lyric.ending == :word {
-    lyric.ending = :typed_line
+    lyric.ending = ending
   }
 }
 

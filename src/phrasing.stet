@@ -24,8 +24,8 @@ pub fn strength(last: Syllable, next: Syllable) -> Strength {
   rest = if 4 * silence >= 3 * last.beat { 70 } else if silence > 0 { 50 } else { 0 }
   is_held = 5 * (last.end - last.start) >= 7 * max(next.end - next.start, last.beat)
   held_note = if is_held { 25 } else { 0 }
-  typed_line = if last.ending == :typed_line { 60 } else { 0 }
-  min(rest + held_note + typed_line + punctuation(last.lettering.text), 100)
+  typed_hint = if last.ending is :typed_line | :repeat_sign { 60 } else { 0 }
+  min(rest + held_note + typed_hint + punctuation(last.lettering.text), 100)
 }
 
 // Whether the word that begins with `first` opens a typed line or a sentence.
@@ -33,8 +33,8 @@ pub fn is_opening(before: read Syllable?, first: Syllable) -> Bool {
   first.starts_typed_line or (before is some(last) and ends_sentence(last))
 }
 
-// Whether one word leads straight into the next, in the same sentence and typed line. A repeat sign
-// ends a word as a typed line does.
+// Whether one word leads straight into the next, in the same sentence and typed line, with no rest
+// or repeat sign between them.
 pub fn runs_on(last: Syllable, next: Syllable) -> Bool {
   last.ending == :word and last.end == next.start and not is_opening(last, next)
 }

@@ -3,8 +3,14 @@ import ./font { Lettering }
 import ./fraction { Fraction, Steps }
 import ./pitch { Pitch }
 
-// What comes after a syllable.
-pub type Ending = mid_word | word | typed_line | part
+// What comes between a syllable and the next. Where a repeat sign and the end of a typed line both
+// do, it's the one that was typed first.
+pub type Ending =
+  | mid_word     // nothing, since its word goes on
+  | word         // just the end of its word
+  | repeat_sign  // a |: or a :|, even a borrowed one
+  | typed_line   // the end of a line in the song's file
+  | part         // the end of its part, the last time through
 
 // The tempo may change during a hold. So it's timed by its minutes, but lends only its beats.
 pub data Length { beats: Steps, minutes: Steps }
@@ -16,6 +22,9 @@ pub type Weight = number(Fraction) | length(Length)
 pub data Share { pitch: Pitch, weight: Weight }
 
 // It has no pitches if its part has no tune, and several if it's slurred.
+//
+// The ending of the syllable before doesn't tell whether this one starts a typed line, since a
+// repeat may go back to the middle of one.
 pub data Lyric {
   lettering: Lettering,
   ending: Ending,

@@ -54,5 +54,5 @@ test "a verse borrows another's lengths, rests and repeats" {
 test "a part ends only on the last time through its repeat" {
   notes = samples.notes("|: a-b c\nd :| _")
   expect notes.filter_map(note => note.lyric?.ending.name).join(" ")
-    == "mid_word word typed_line typed_line mid_word word typed_line part"
+    == "mid_word word typed_line repeat_sign mid_word word typed_line part"
 }
