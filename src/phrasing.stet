@@ -7,8 +7,6 @@ pub const long_pause = 4000
 // How clearly a phrase ends, from not at all to beyond doubt.
 pub type Strength = Int where 0 <= it <= 100
 
-const sentence_end = 70
-
 pub fn is_long_pause(before: Syllable, after: Syllable) -> Bool {
   after.start - before.end >= long_pause
 }
@@ -40,18 +38,23 @@ pub fn runs_on(last: Syllable, next: Syllable) -> Bool {
 }
 
 // Other marks, such as a closing quotation mark, may follow the one that ends the sentence.
-pub fn ends_sentence(last: Syllable) -> Bool { punctuation(last.lettering.text) == sentence_end }
-
-// The clearest of the marks after the last letter, with or without spaces between them.
-fn punctuation(text: Str) -> Strength {
-  (_, marks) =
-    unicode.split_suffix_where(text, c => c == ' ' or unicode.is_punctuation_or_symbol(c))
-  marks.chars.map(mark_strength).max() else 0
+pub fn ends_sentence(last: Syllable) -> Bool {
+  final_marks(last.lettering.text).chars.any(is_sentence_mark)
 }
+
+fn is_sentence_mark(mark: Char) -> Bool { mark is '.' | '!' | '?' | '…' }
+
+// The marks after the last letter, with any spaces between them.
+fn final_marks(text: Str) -> Str {
+  unicode.split_suffix_where(text, c => c == ' ' or unicode.is_punctuation_or_symbol(c)).1
+}
+
+// The clearest of the final marks decides.
+fn punctuation(text: Str) -> Strength { final_marks(text).chars.map(mark_strength).max() else 0 }
 
 fn mark_strength(mark: Char) -> Strength {
   match mark {
-    '.' | '!' | '?' | '…' => sentence_end
+    _ if is_sentence_mark(mark) => 70
     ';' | ':' | '—' | '–' => 55
     ',' => 40
     else => 0
