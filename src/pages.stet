@@ -18,6 +18,9 @@ pub data Showing {
   replaced: Int? = none,
 }
 
+// The start of a showing, which is settled before its end.
+type Arrival { row: Size, appears: Int, shown: Int }
+
 const fade = 300
 const page_notice = 5000
 const linger = 1500
@@ -75,50 +78,36 @@ pub fn schedule(spans: [Span], rows: Rows, lead: Size) -> List<Showing> {
   claim every at, showing in result { showing.replaced is not some(time) or spans[at].end <= time }
   claim every at, showing in result { showing.shown <= deadline(spans, at, rows, lead) }
 
-  var showings = arrivals(spans, rows, lead)
-  var needed_at: List<Int?> = List.filled(rows, none), page_end = 0
-  spec arrived = showings
-  for at in reverse 0..spans.size {
-    // A row is next needed after the lines still to do have been sung, and before the rest appear.
-    invariant every i in 0..at {
-      if needed_at[arrived[i].row] is some(needed) { spans[i].end <= needed }
-    }
+  arrivals = plan_arrivals(spans, rows, lead)
+  List.filled_by(spans.size, at => {
+    Arrival { row, appears, shown } = arrivals[at]
+    replaced = next_in_row(arrivals, at)?.appears
 
-    invariant every j in at..spans.size {
-      needed_at[arrived[j].row] is some(needed) and needed <= arrived[j].appears
-    }
-
-    invariant every row in 0..rows {
-      needed_at[row] is not some(needed)
-        or any j in at..spans.size { arrived[j].row == row and arrived[j].appears == needed }
-    }
-
-    invariant every i in at..spans.size {
-      showings[i].replaced is not some(time) or any j in i + 1..spans.size {
-        arrived[j].row == arrived[i].row and arrived[j].appears == time
-      }
-    }
-
-    if at + 1 == spans.size or showings[at + 1].row == 0 { page_end = spans[at].end }
-    edit showing = showings[at]
-    showing.gone = max(page_end, spans[at].end) + linger
-    showing.replaced = needed_at[showing.row]
-    if showing.replaced is some(needed) { showing.gone = min(showing.gone, needed) }
-    showing.leaves = max(showing.gone - fade, spans[at].end)
-    needed_at[showing.row] = showing.appears
-  }
-
-  showings
+    // A line lingers after its page has been sung, unless its row is needed.
+    var gone = spans[last_on_page(arrivals, at)].end + linger
+    if replaced is some(needed) { gone = min(gone, needed) }
+    Showing { row, appears, shown, leaves: max(gone - fade, spans[at].end), gone, replaced }
+  })
 }
 
-// Chooses when each line comes. For now, each goes the moment that it has been sung.
-fn arrivals(spans: [Span], rows: Rows, lead: Size) -> List<Showing> {
+// The searches for one row's lines don't overlap, so together they pass over the song just once.
+fn next_in_row(arrivals: [Arrival], at: Size) -> Arrival? {
+  arrivals[at + 1..].first_where(later => later.row == arrivals[at].row)
+}
+
+fn last_on_page(arrivals: [Arrival], at: Size) -> Size {
+  later = arrivals[at + 1..]
+  at + (later.find_where(arrival => arrival.row == 0) else later.size)
+}
+
+// Chooses each line's row, and when it comes. A row is free once its last line has been sung.
+fn plan_arrivals(spans: [Span], rows: Rows, lead: Size) -> List<Arrival> {
   proved require in_order(spans)
   claim result.size == spans.size
-  claim every at, showing in result {
-    showing.row < rows
-      and 0 <= showing.appears <= showing.shown <= spans[at].start
-      and showing.shown <= deadline(spans, at, rows, lead)
+  claim every at, arrival in result {
+    arrival.row < rows
+      and 0 <= arrival.appears <= arrival.shown <= spans[at].start
+      and arrival.shown <= deadline(spans, at, rows, lead)
   }
 
   claim every j in 0..result.size {
@@ -128,12 +117,12 @@ fn arrivals(spans: [Span], rows: Rows, lead: Size) -> List<Showing> {
   }
 
   wishes = wished_page_starts(spans, rows)
-  var showings = List<Showing>(), free_at = List.filled(rows, 0), row: Size = 0, wanted = 0
+  var arrivals = List<Arrival>(), free_at = List.filled(rows, 0), row: Size = 0, wanted = 0
   for at, span in spans {
-    invariant showings.size == at and free_at.size == rows and row < rows
+    invariant arrivals.size == at and free_at.size == rows and row < rows
     invariant every free in free_at { 0 <= free and (at == spans.size or free <= spans[at].start) }
-    invariant every i, showing in showings {
-      showing.row < rows and spans[i].end <= free_at[showing.row]
+    invariant every i, arrival in arrivals {
+      arrival.row < rows and spans[i].end <= free_at[arrival.row]
     }
 
     // If no more pages were to turn early, each row would be free in time for its next line.
@@ -150,12 +139,12 @@ fn arrivals(spans: [Span], rows: Rows, lead: Size) -> List<Showing> {
     if free > 0 { wanted = max(wanted, free + 2 * fade) }
     shown = max(min(wanted, span.start - lead), free)
     appears = max(shown - fade, (free + shown) / 2)
-    showings.push(Showing { row, appears, shown, leaves: span.end, gone: span.end })
+    arrivals.push(Arrival { row, appears, shown })
     free_at[row] = span.end
     row = if row + 1 < rows { row + 1 } else { 0 }
   }
 
-  showings
+  arrivals
 }
 
 // A page may end before it's full only if none of the next page's lines would have to hurry.
