@@ -28,7 +28,8 @@ pub type Show {
   claim every count_in in @countdowns { count_in.step >= 400 }
   claim lines.covers(@lines, @syllables.size) and @showings.size == @lines.size
   claim pages.are_replaced_in_turn(@showings)
-  claim dot.follows(@hops, @syllables, replacements(@lines, @showings))
+  claim dot.follows(@hops, @syllables)
+  claim dot.vanishes_when_due(@hops, @syllables, @lines, @showings)
   // No line breaks inside a word.
   claim every line in @lines { lines.can_break_before(@syllables, line.end) }
   // Nor does one part an opening word from the next.
@@ -83,7 +84,7 @@ pub fn plan(notes: [Note], rows: Rows, lead: Size) -> Show {
   phrases = lines.break_lines(syllables, max_width)
   song_lines = crowding.join_where_hurried(syllables, phrases, Room { max_width, rows, lead })
   showings = pages.schedule(spans_of(syllables, song_lines), rows, lead)
-  hops = dot.hops(syllables, replacements(song_lines, showings))
+  hops = dot.hops(syllables, song_lines, showings)
   countdowns = countdown.countdowns(syllables)
   Show { rows, lead, syllables, lines: song_lines, showings, hops, countdowns }
 }
@@ -101,24 +102,6 @@ fn spans_of(syllables: [Syllable], song_lines: [Line]) -> List<Span> {
     ends_stanza = line.end == syllables.size or phrasing.ends_stanza(last, syllables[line.end])
     Span { start: syllables[line.first].start, end: last.end, ends_stanza }
   })
-}
-
-// When each syllable's line is replaced.
-fn replacements(song_lines: [Line], showings: [Showing]) -> List<Int?> {
-  spec count = song_lines.last()?.end else 0
-  proved require lines.covers(song_lines, count) and showings.size == song_lines.size
-  claim result.size == count
-  claim every at, line in song_lines {
-    every sung in line.first..line.end { result[sung] == showings[at].replaced }
-  }
-
-  claim every sung in 0..count {
-    any line in song_lines { line.first <= sung < line.end }
-  }
-
-  var times = List<Int?>()
-  for at, line in song_lines { times.grow_to(line.end, showings[at].replaced) }
-  times
 }
 
 pub fn Show.syllables_of(self, line: Line) -> [Syllable] { @syllables[line.first..line.end] }

@@ -39,7 +39,7 @@ pub fn draw(title: Lettering?, show: Show, wav: [u8]? = none) -> Text {
 
   svg.add("<g transform=\"translate({screen.width / 2} {screen.center_y}) scale({zoom})\">\n")
   for at, line in placed { svg.add(draw_line(show, at, line)) }
-  svg.add(draw_dot(show, placed.flat_map(line => line.tops)))
+  svg.add(draw_dot(show.hops, placed.flat_map(line => line.tops)))
   svg.add("</g>\n</g>\n")
   if wav is some(sound) { svg.add(playback.elements(sound)) }
   svg.add("</svg>\n")
@@ -115,18 +115,16 @@ fn draw_line(show: Show, at: Int, placed: PlacedLine) -> Text {
 
 // `tops` has the top center of every syllable in the song. The group slides from one to the next,
 // while the ball inside it goes up and down.
-fn draw_dot(show: Show, tops: [Point]) -> Text {
+fn draw_dot(hops: [Hop], tops: [Point]) -> Text {
   var travel = "", bounces = ""
-  for at, hop in show.hops {
-    from = tops[hop.from else hop.to]
-    to = tops[hop.to]
+  for at, hop in hops {
+    to = tops[at]
+    from = if hop.drops_in() { to } else { tops[at - 1] }
     travel.add(during(hop, "values=\"{from.x} {from.y};{to.x} {to.y}\""))
     bounces.add(during(hop, bounce(hop, climb: max(from.y - to.y, 0))))
 
-    if hop.from is none { travel.add(fade(1, hop.takes_off, hop.takes_off + dot.fade)) }
-    if show.hops.get(at + 1)?.from is none {
-      travel.add(fade(0, show.syllables[hop.to].end, hop.faded))
-    }
+    if hop.fade_in is some(span) { travel.add(fade(1, span.start, span.end)) }
+    if hop.fade_out is some(span) { travel.add(fade(0, span.start, span.end)) }
   }
 
   """
@@ -154,7 +152,7 @@ fn bounce(hop: Hop, climb: Int) -> Text {
   // A quick note gets a low hop, as it would from a real ball. A hop to a higher row needs more
   // height, so that the dot comes down on its syllable and doesn't rise through it.
   height = min(18 + (hop.lands - hop.takes_off) / 16, hop_height) + climb / 3
-  if hop.from is none {
+  if hop.drops_in() {
     "values=\"0 {-height};0 0\" calcMode=\"spline\" keySplines=\"{falling}\""
   } else {
     "values=\"0 0;0 {-height};0 0\" calcMode=\"spline\" keySplines=\"{rising};{falling}\""
