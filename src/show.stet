@@ -19,56 +19,60 @@ pub type Show {
   pub readonly hops: List<Hop>,
   pub readonly countdowns: List<Countdown>,
 }
+  // The syllables are sung in turn. The pitches of each start and end as it does.
   claim timeline.in_order(@syllables)
-  // Each syllable's pitches start as the dot lands, and end when the syllable does.
   claim every syllable in @syllables { timeline.is_filled(syllable) }
-  claim countdown.counts_in(@countdowns, @syllables)
-  claim countdown.keep_to_silence(@countdowns, @syllables)
-  // Each count has time for its sound.
-  claim every count_in in @countdowns { count_in.step >= 400 }
+
+  // The lines hold every syllable. No break is inside a word, or parts an opening word from the
+  // next, and a new part or a long pause starts a new line.
   claim lines.covers(@lines, @syllables.size) and @showings.size == @lines.size
-  claim pages.are_replaced_in_turn(@showings)
-  claim dot.follows(@hops, @syllables)
-  claim dot.vanishes_when_due(@hops, @syllables, @lines, @showings)
-  // No line breaks inside a word.
   claim every line in @lines { lines.can_break_before(@syllables, line.end) }
-  // Nor does one part an opening word from the next.
   claim every line in @lines {
     not lines.strands_word(@syllables, line.end, screen.line_width(@rows))
   }
-  // A new part or a long pause starts a new line.
   claim every line in @lines { lines.is_sung_in_one_go(@syllables, line.first, line.end) }
-  // Nobody has to sing a syllable that they can't see.
+
+  // Each line has one of the screen's rows, and its fades run forward. Nobody has to sing a
+  // syllable that they can't see, and no line is drawn over another.
+  claim every showing in @showings {
+    showing.row < @rows and 0 <= showing.appears <= showing.shown and showing.leaves <= showing.gone
+  }
   claim every at, line in @lines {
     every sung in line.first..line.end {
       @showings[at].shown <= @syllables[sung].start and @syllables[sung].end <= @showings[at].leaves
     }
   }
-  // Each line has one of the screen's rows, and its fades run forward.
-  claim every showing in @showings {
-    showing.row < @rows and 0 <= showing.appears <= showing.shown and showing.leaves <= showing.gone
-  }
-  // No line is drawn over another.
   claim every j, later in @showings {
     every earlier in @showings[..j] { earlier.row != later.row or earlier.gone <= later.appears }
   }
-  // The dot has left each syllable by the time that another line starts to appear in its row.
+  claim pages.are_replaced_in_turn(@showings)
+
+  // A line is late only while it waits for the line that's a whole screenful before it, and never
+  // for want of a row that two short lines could have spared.
+  claim every at, line in @lines {
+    @showings[at].shown + @lead <= @syllables[line.first].start
+      or (at >= @rows and @showings[at].shown <= @syllables[@lines[at - @rows].end - 1].end)
+  }
+  claim every at, line in @lines {
+    @showings[at].shown + @lead <= @syllables[line.first].start
+      or lines.are_packed(@syllables, @lines, at - @rows, at, screen.line_width(@rows))
+  }
+
+  // The dot lands on every syllable, and vanishes only when it has to. It has left each syllable by
+  // the time that another line starts to appear in its row.
+  claim dot.follows(@hops, @syllables)
+  claim dot.vanishes_when_due(@hops, @syllables, @lines, @showings)
   claim every j, later in @showings {
     every at, line in @lines[..j] {
       @showings[at].row != later.row
         or every sung in line.first..line.end { dot.has_left(@hops, sung, later.appears) }
     }
   }
-  // A line is late only while it waits for the line that's a whole screenful before it.
-  claim every at, line in @lines {
-    @showings[at].shown + @lead <= @syllables[line.first].start
-      or (at >= @rows and @showings[at].shown <= @syllables[@lines[at - @rows].end - 1].end)
-  }
-  // Nor is it late for want of a row that two short lines could have spared.
-  claim every at, line in @lines {
-    @showings[at].shown + @lead <= @syllables[line.first].start
-      or lines.are_packed(@syllables, @lines, at - @rows, at, screen.line_width(@rows))
-  }
+
+  // The singers are counted in during silence, and each count has time for its sound.
+  claim countdown.counts_in(@countdowns, @syllables)
+  claim countdown.keep_to_silence(@countdowns, @syllables)
+  claim every count_in in @countdowns { count_in.step >= 400 }
 
 pub fn plan(notes: [Note], rows: Rows, lead: Size) -> Show {
   claim succeeds == timeline.can_be_timed(notes)
