@@ -1,9 +1,9 @@
 // Builds a verse or a chorus from its tokens, and checks that its words and repeats are complete.
 import ./fraction { Fraction }
 import ./hold
-import ./problem { Problem }
+import ./problem { Mistake, Problem }
 import ./song { Ending, Excerpt, Lyric, Mark, Note, Part, Share }
-import ./tokens { Mistake, Token }
+import ./tokens { Token }
 
 pub type Draft {
   marks: List<Mark> = [],

@@ -1,6 +1,7 @@
 // Sets text in the built-in stroke letters. All sizes are in the units of glyphs.stet.
 import unicode
 import ./glyphs
+import ./problem { Mistake }
 
 pub const capital_height = 70
 pub const word_gap = 30
@@ -21,8 +22,6 @@ pub type Lettering {
   pub readonly width: Size,
 }
 
-pub data MissingLetter { character: Char }
-
 pub fn Lettering.new(text: Str) -> Lettering {
   var lettering = Lettering { text, glyphs: [], width: 0 }
   for grapheme in unicode.graphemes(text) {
@@ -40,7 +39,7 @@ pub fn Lettering.append(edit self, more: Lettering) {
 }
 
 fn Lettering.add_letter(edit self, letter: Char, marks: [Char]) {
-  shape = glyphs.shape(letter) else fail MissingLetter { character: letter }
+  shape = glyphs.shape(letter) else fail missing_letter(letter)
   is_tall =
     unicode.is_upper(letter) or letter is 'b' | 'd' | 'f' | 'h' | 'k' | 'l' | 't' | 'ð' | 'þ' | 'đ'
 
@@ -50,7 +49,7 @@ fn Lettering.add_letter(edit self, letter: Char, marks: [Char]) {
   first = @glyphs.size
   for typed in marks {
     (mark, shift) = glyphs.fit_accent(letter, typed)
-    accent = glyphs.accent(mark) else fail MissingLetter { character: mark }
+    accent = glyphs.accent(mark) else fail missing_letter(mark)
     x = shape.width / 2 + shift
     y = if accent.is_above { -lift } else { 0 }
     @glyphs.push(Glyph { character: mark, x, y })
@@ -66,6 +65,11 @@ fn Lettering.add_letter(edit self, letter: Char, marks: [Char]) {
   @glyphs.push(Glyph { character: base, x: 0, y: 0 })
   for edit glyph in @glyphs[first..] { glyph.x += @width + before }
   @width += before + after
+}
+
+fn missing_letter(character: Char) -> Mistake {
+  code = Int(character).hex(4).upper_ascii()
+  Mistake { message: "there's no stroke letter for \"{character}\" (U+{code})" }
 }
 
 // The SVG path of a character that came from a Lettering's glyphs.

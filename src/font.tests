@@ -45,7 +45,7 @@ test "a word is as wide as its syllables" {
   expect Lettering("Twinkle").width == Lettering("Twin").width + Lettering("kle").width
 }
 
-expect Lettering("a月") fails MissingLetter { character: '月' }
+expect Lettering("a月") fails Mistake { message: "there's no stroke letter for \"月\" (U+6708)" }
 
 // Where the pen goes for a letter, and for each of its marks.
 type Drawn { letter: List<Point>, marks: List<List<Point>> }

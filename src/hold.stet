@@ -1,8 +1,8 @@
 // Sings a syllable to a borrowed note, and holds it over further ones, which all become one note.
 import ./fraction { Fraction, Steps }
 import ./pitch { Pitch }
+import ./problem { Mistake }
 import ./song { Length, Lyric, Note, Share }
-import ./tokens { Mistake }
 
 pub spec fn is_same_syllable(note: Note, other: Note) -> Bool {
   note.lyric?.lettering == other.lyric?.lettering

@@ -3,9 +3,9 @@ import unicode
 import ./draft { Draft }
 import ./font { Lettering }
 import ./fraction { Fraction }
-import ./problem { Problem }
+import ./problem { Mistake, Problem }
 import ./song { Excerpt, Part, Song }
-import ./tokens { Mistake }
+import ./tokens
 import ./tune
 
 // A part's name, where it's written in a heading or in the order.
@@ -30,9 +30,7 @@ pub fn read_song(text: Str) -> Song {
   var reader = Reader {}
   for index, line in typed_lines(text.trim_prefix("\u{feff}")) {
     reader.source_line = index + 1
-    reader.read_line(line) catch Mistake(mistake) {
-      fail Problem { source_line: index + 1, message: mistake.message }
-    }
+    reader.read_line(line) catch Mistake(mistake) { fail mistake.at(index + 1) }
   }
 
   reader.finish_part()
@@ -63,7 +61,7 @@ fn Reader.read_line(edit self, typed: Str) {
   // If the colon is in a comment, the key has a # in it, and so isn't a setting's name.
   (key, value) = cut_at_colon(typed)
   match (unicode.trim(key).lower_ascii()[..], value) {
-    ("title", some(title)) => @title = tokens.letter(single_spaced(before_lone_hash(title)))
+    ("title", some(title)) => @title = Lettering(single_spaced(before_lone_hash(title)))
     ("tempo", some(tempo)) => @tempo = read_tempo(before_any_hash(tempo))
     ("order", some(names)) => {
       for name in before_lone_hash(names).split(',') { @order.push(@read_name(name)) }

@@ -2,6 +2,7 @@
 import unicode
 import ./font { Lettering }
 import ./fraction { Fraction }
+import ./problem { Mistake }
 import ./song { Lyric, Times }
 
 pub type Token =
@@ -10,9 +11,6 @@ pub type Token =
   | rest(beats: Fraction?)
   | repeat_start
   | repeat_end(Times)
-
-// A mistake whose line number the caller knows.
-pub data Mistake { message: Text }
 
 // A lone mark becomes part of a syllable's lettering, so nothing later can time it or break before
 // it. One that has no word to join is refused, as a syllable with no letters.
@@ -36,7 +34,7 @@ pub fn read_line(line: Str, starts_mid_word: Bool = false) -> List<Token> {
       opening.add("{word} ")
     } else if not is_mid_word and joins_previous(word, words.get(at - 1)) {
       some(:syllable(lyric, _)) = edit tokens.last() else panic("the mark comes just after a word")
-      lyric.lettering.append(letter(" {word}"))
+      lyric.lettering.append(Lettering(" {word}"))
     } else {
       tokens.append(read_syllables(word, opening))
       opening = ""
@@ -112,10 +110,10 @@ fn read_syllables(word: Str, opening: Str) -> List<Token> {
 
     (text, beats) = split_length(written)
     prefix = if tokens.is_empty() { opening } else { "" }
-    lettering = letter("{prefix}{text}{if shows_hyphen { "-" } else { "" }}")
+    lettering = Lettering("{prefix}{text}{if shows_hyphen { "-" } else { "" }}")
     is_lone_ampersand = text == "&" and written == word
-    if not is_lone_ampersand and find_slip(text) is some(slip) {
-      fail Mistake { message: "\"{word}\" {slip}" }
+    if not is_lone_ampersand and reason_to_refuse(text) is some(reason) {
+      fail Mistake { message: "\"{word}\" {reason}" }
     }
 
     ending: song.Ending = if after is none { :word } else { :mid_word }
@@ -126,7 +124,7 @@ fn read_syllables(word: Str, opening: Str) -> List<Token> {
 }
 
 // Says why this can't be one syllable. If it were sung, all that follows would be out of time.
-fn find_slip(syllable: Str) -> Text? {
+fn reason_to_refuse(syllable: Str) -> Text? {
   if not has_letter(syllable) {
     advice = if has_number(syllable) { ". To sing a number, spell it out" } else { "" }
     return "has a syllable with no letters{advice}"
@@ -180,10 +178,3 @@ fn split_length(written: Str) -> (Text, Fraction?) {
 }
 
 pub fn has_letter(text: Str) -> Bool { text.chars.any(c => unicode.is_letter(c)) }
-
-pub fn letter(text: Str) -> Lettering {
-  Lettering(text) catch missing {
-    code = Int(missing.character).hex(4).upper_ascii()
-    fail Mistake { message: "there's no stroke letter for \"{missing.character}\" (U+{code})" }
-  }
-}

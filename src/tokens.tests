@@ -28,7 +28,7 @@ expect summary("|: |: la :| :|x3") == "start; start; la word; 2 times; 3 times"
 expect summary("(hush(2)) (now)") == "(hush)=2/1 word; (now) word"
 expect summary("1st(2), “4th”") == "1st,=2/1 word; “4th” word"
 
-test "a slip that would change the timing is refused" {
+test "a typo that would change the timing is refused" {
   (before, word) = each(("la _", ","), ("la", "(2)"), ("la", "-gain"), ("la", "a---b"))
   expect complaint("{before} {word}") == "\"{word}\" has a syllable with no letters"
 }
@@ -50,11 +50,11 @@ test "a misplaced length or repeat count isn't sung" {
     == "\"{word}\" has a stray number. A length looks like la(2), and a repeat like :|x3"
 }
 
-type Slip = leave_out | double | swap | add_space | add_hyphen | move_to_front
+type Typo = leave_out | double | swap | add_space | add_hyphen | move_to_front
 
-fn mistyped(word: Str, slip: Slip, at: Size) -> Text {
+fn mistyped(word: Str, typo: Typo, at: Size) -> Text {
   (before, key, after) = (word[..at], word[at..at + 1], word[at + 1..])
-  match slip {
+  match typo {
     :leave_out => "{before}{after}"
     :double => "{before}{key}{key}{after}"
     :swap => "{before}{after.first_bytes(1)}{key}{after[min(1, after.size)..]}"
@@ -64,9 +64,9 @@ fn mistyped(word: Str, slip: Slip, at: Size) -> Text {
   }
 }
 
-test "no single slip puts a length or a repeat count on the screen" {
+test "no single typo puts a length or a repeat count on the screen" {
   word = each("star(2),", "lit(.5)-tle", "la(1/3)--la(12)", "_(6)", ":|x3")
-  typed = mistyped(word, each(Slip.all), each(0..word.size))
+  typed = mistyped(word, each(Typo.all), each(0..word.size))
   tokens = read_line(typed) catch _ { return }
   expect not tokens.any(
     token => token is :syllable(lyric, _)

@@ -2,8 +2,8 @@
 import unicode
 import ./fraction { Fraction }
 import ./pitch
+import ./problem { Mistake }
 import ./song { Share }
-import ./tokens { Mistake }
 
 // Gives the pitches of each syllable in turn. The text may end in a comment.
 pub fn read_line(text: Str) -> List<List<Share>> {
