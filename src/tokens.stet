@@ -18,10 +18,11 @@ pub fn read_line(line: Str, starts_mid_word: Bool = false) -> List<Token> {
   words = unicode.words(line)
   var tokens = List<Token>(), opening = "", is_mid_word = starts_mid_word
   for at, word in words {
+    (previous, next) = (words.get(at - 1), words.get(at + 1))
     if word == "|" {
       continue  // Bar lines only help the typist to count.
     } else if word.has('~') {
-      tokens.push(read_hold(word, opening, words.get(at + 1)))
+      tokens.push(read_hold(word))
     } else if word == "|:" {
       tokens.push(:repeat_start)
     } else if word.starts_with(":|") {
@@ -30,10 +31,14 @@ pub fn read_line(line: Str, starts_mid_word: Bool = false) -> List<Token> {
       fail Mistake { message: "the bar line or repeat sign in \"{word}\" needs spaces around it" }
     } else if word.starts_with("_") {
       tokens.push(read_rest(word))
-    } else if not is_mid_word and joins_next(word, words.get(at + 1)) {
+    } else if previous == "~" and is_closing(word) {
+      fail Mistake { message: "\"{word}\" goes before the \"~\"" }
+    } else if not is_mid_word and word == "«" and next == "~" {
+      fail Mistake { message: "a \"~\" can't come between \"«\" and its word" }
+    } else if not is_mid_word and joins_next(word, next) {
       opening.add("{word} ")
-    } else if not is_mid_word and joins_previous(word, words.get(at - 1)) {
-      some(:syllable(lyric, _)) = edit tokens.last() else panic("the mark comes just after a word")
+    } else if not is_mid_word and joins_previous(word, previous) {
+      some(:syllable(lyric, _)) = edit tokens.last() else panic("only a sign makes any other token")
       lyric.lettering.append(Lettering(" {word}"))
     } else {
       tokens.append(read_syllables(word, opening))
@@ -57,27 +62,18 @@ fn joins_previous(word: Str, previous: Str?) -> Bool {
   is_closing(word) and previous is some(other) and not is_sign(other)
 }
 
-// A rest, a bar line or a repeat sign.
-fn is_sign(word: Str) -> Bool { word.starts_with("_") or word.has('|') }
+// A hold, a rest, a bar line or a repeat sign, none of which a mark can join.
+fn is_sign(word: Str) -> Bool { word == "~" or word.starts_with("_") or word.has('|') }
 
 fn is_closing(word: Str) -> Bool {
   word.chars.all(c => c is '.' | ',' | ';' | ':' | '!' | '?' | '…' | '—' | '–' | '»')
 }
 
-// `opening` holds any lone « that's waiting for its word.
-fn read_hold(word: Str, opening: Str, next: Str?) -> Token {
+fn read_hold(word: Str) -> Token {
   if word != "~" {
     fail Mistake {
       message: "the ~ in \"{word}\" has to stand alone, after its syllable's length and punctuation",
     }
-  }
-
-  if not opening.is_empty() {
-    fail Mistake { message: "a \"~\" can't come between \"«\" and its word" }
-  }
-
-  if next is some(mark) and is_closing(mark) {
-    fail Mistake { message: "\"{mark}\" goes before the \"~\"" }
   }
 
   :hold
