@@ -1,5 +1,6 @@
 // Reads a song's file. README.md describes the notation.
 import unicode
+import ./comments
 import ./draft { Draft }
 import ./font { Lettering }
 import ./fraction { Fraction }
@@ -7,6 +8,9 @@ import ./problem { Mistake, Problem }
 import ./song { Excerpt, Part, Song }
 import ./tokens
 import ./tune
+
+// Each is named as it's typed, before its colon.
+type Setting = title | tempo | order | rhythm | tune
 
 // A part's name, where it's written in a heading or in the order.
 type Name {
@@ -49,31 +53,45 @@ fn typed_lines(text: Str) -> List<Str> {
 
 fn Reader.read_line(edit self, typed: Str) {
   if unicode.trim(typed).strip_prefix("[") is some(bracketed) {
-    (heading, after) = before_lone_hash(bracketed).cut(']')
-    if after is not some(more) or before_any_hash(more) != "" {
-      fail Mistake { message: "a heading such as [verse 1] needs a line to itself" }
-    }
+    @read_heading(bracketed)
+  } else if find_setting(typed) is some((setting, value)) {
+    @read_setting(setting, value)
+  } else {
+    @read_words(comments.strip(typed))
+  }
+}
 
-    @start_part(@read_name(heading))
-    return
+// `bracketed` is all that follows the [.
+fn Reader.read_heading(edit self, bracketed: Str) {
+  (name, after) = comments.strip_from_name(bracketed).cut(']')
+  if after is not some(more) or comments.strip(more) != "" {
+    fail Mistake { message: "a heading such as [verse 1] needs a line to itself" }
   }
 
-  // If the colon is in a comment, the key has a # in it, and so isn't a setting's name.
-  (key, value) = cut_at_colon(typed)
-  match (unicode.trim(key).lower_ascii()[..], value) {
-    ("title", some(title)) => @title = Lettering(single_spaced(before_lone_hash(title)))
-    ("tempo", some(tempo)) => @tempo = read_tempo(before_any_hash(tempo))
-    ("order", some(names)) => {
-      for name in before_lone_hash(names).split(',') { @order.push(@read_name(name)) }
+  @start_part(@read_name(name))
+}
+
+// If the colon is in a comment, the key has a # in it, and so isn't a setting's name.
+fn find_setting(line: Str) -> (Setting, Str)? {
+  (key, some(value)) = cut_at_colon(line) else return none
+  (try Setting.from_name(unicode.trim(key).lower_ascii()), value)
+}
+
+fn Reader.read_setting(edit self, setting: Setting, value: Str) {
+  match setting {
+    :title => @title = Lettering(single_spaced(comments.strip_from_name(value)))
+    :tempo => @tempo = read_tempo(comments.strip(value))
+    :order => for name in comments.strip_from_name(value).split(',') {
+      @order.push(@read_name(name))
     }
-    ("rhythm", some(name)) => {
-      lender = @find_part(@read_name(before_lone_hash(name)), "above")
-      @draft.borrow_rhythm(@parts[lender])
-    }
-    // A # may be a sharp here, so the tune finds its own comment.
-    ("tune", some(pitches)) => @draft.add_tune(tune.read_line(pitches), @source_line)
-    else => @read_words(before_any_hash(typed))
+    :rhythm => @borrow_rhythm(@read_name(comments.strip_from_name(value)))
+    :tune => @draft.add_tune(tune.read_line(value), @source_line)
   }
+}
+
+fn Reader.borrow_rhythm(edit self, name: Name) {
+  lender = @find_part(name, "above")
+  @draft.borrow_rhythm(@parts[lender])
 }
 
 // Doesn't cut the line if its first colon belongs to a repeat sign, as in "tune :|".
@@ -81,22 +99,6 @@ fn cut_at_colon(line: Str) -> (Str, Str?) {
   (before, some(after)) = line.cut(':') else return (line, none)
   (_, spaces) = unicode.split_suffix_where(before, c => c.is_space())
   if not spaces.is_empty() and after.starts_with("|") { (line, none) } else { (before, after) }
-}
-
-fn before_any_hash(text: Str) -> Str { unicode.trim(text.cut('#').0) }
-
-// A title or a name can have a # in it, so only one that stands alone starts a comment there.
-fn before_lone_hash(text: Str) -> Str {
-  var follows_space = false
-  for (at, c) in unicode.char_indices(text) {
-    if c == '#' and follows_space {
-      if text.decode_char(at + 1) is not some((next, _)) or next.is_space() { return text[..at] }
-    }
-
-    follows_space = c.is_space()
-  }
-
-  text
 }
 
 fn single_spaced(text: Str) -> Text { unicode.words(text).join(" ") }

@@ -1,5 +1,6 @@
 // Reads what follows "tune:" on a typed line.
 import unicode
+import ./comments
 import ./fraction { Fraction }
 import ./pitch
 import ./problem { Mistake }
@@ -7,21 +8,7 @@ import ./song { Share }
 
 // Gives the pitches of each syllable in turn. The text may end in a comment.
 pub fn read_line(text: Str) -> List<List<Share>> {
-  unicode.words(without_comment(text)).filter(word => word != "|").map(read_slur)
-}
-
-fn without_comment(text: Str) -> Str {
-  for (at, c) in unicode.char_indices(text) {
-    if c == '#' and not ends_with_pitch_letter(text[..at]) { return text[..at] }
-  }
-
-  text
-}
-
-// Only a pitch's first character is its letter, so the last b of "bb" isn't one.
-fn ends_with_pitch_letter(text: Str) -> Bool {
-  (_, last) = unicode.split_suffix_where(text, c => c != '~' and not c.is_space())
-  pitch.parse_letter(last) is not none
+  unicode.words(comments.strip_from_tune(text)).filter(word => word != "|").map(read_slur)
 }
 
 // Reads a slur, or a pitch on its own.
