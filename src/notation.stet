@@ -5,6 +5,7 @@ import ./draft { Draft }
 import ./font { Lettering }
 import ./fraction { Fraction }
 import ./problem { Mistake, Problem }
+import ./rhythm { Rhythm }
 import ./song { Excerpt, Part, Song }
 import ./tokens
 import ./tune
@@ -28,6 +29,7 @@ type Reader {
   positions: Map<Text, Size> = Map(),  // of each finished part, by its name's key
   heading: Name? = none,
   draft: Draft = Draft(),
+  rhythm: Rhythm? = none,  // if the draft borrows one
 }
 
 pub fn read_song(text: Str) -> Song {
@@ -91,7 +93,11 @@ fn Reader.read_setting(edit self, setting: Setting, value: Str) {
 
 fn Reader.borrow_rhythm(edit self, name: Name) {
   lender = @find_part(name, "above")
-  @draft.borrow_rhythm(@parts[lender])
+  if not @draft.marks.is_empty() or @rhythm is not none {
+    fail Mistake { message: "\"rhythm:\" goes once, between a heading and its words" }
+  }
+
+  @rhythm = Rhythm(@parts[lender])
 }
 
 // Doesn't cut the line if its first colon belongs to a repeat sign, as in "tune :|".
@@ -123,7 +129,13 @@ fn Reader.start_part(edit self, take heading: Name) {
 fn Reader.finish_part(edit self) {
   draft = replace(edit @draft, Draft())
   if @heading is none and draft.is_empty() { return }
-  if @heading is some(heading) { @positions[heading.key()] = @parts.size }
+  if @heading is some(heading) {
+    @positions[heading.key()] = @parts.size
+
+    // The lender is named above, so only a part with a heading can have borrowed a rhythm.
+    if @rhythm.take() is some(borrowed) { borrowed.check_is_filled(heading.source_line) }
+  }
+
   typed = @heading.map(name => Excerpt { text: name.typed, source_line: name.source_line })
   @parts.push(draft.finish(typed))
 }
@@ -151,7 +163,15 @@ fn read_tempo(text: Str) -> Fraction {
 fn Reader.read_words(edit self, line: Str) {
   if line.is_empty() { return }
   tempo = @tempo else fail Mistake { message: "put a line such as \"tempo: 90\" before the words" }
-  @draft.add_line(tokens.read_line(line, @draft.is_mid_word()), tempo, @source_line)
+  for token in tokens.read_line(line, @draft.is_mid_word()) {
+    if edit @rhythm is some(borrowed) {
+      borrowed.fit(edit @draft, token, tempo, @source_line)
+    } else {
+      @draft.add_token(token, tempo, @source_line)
+    }
+  }
+
+  @draft.end_typed_line()
   if find_label(line) is some(text) {
     @draft.add_label(Excerpt { text, source_line: @source_line })
   }

@@ -44,6 +44,8 @@ pub data Note {
 pub type Times = Int where it >= 2
 pub type Mark = note(Note) | repeat_start | repeat_end(Times)
 
+pub fn Mark.is_sung(self) -> Bool { self is :note(note) and note.lyric is not none }
+
 // A piece of the song's file, just as it was typed.
 pub data Excerpt { text: Text, source_line: Int }
 
