@@ -1,6 +1,7 @@
 // Builds a verse or a chorus from its tokens, and checks that its words and repeats are complete.
 import ./fraction { Fraction }
 import ./hold
+import ./length { Length }
 import ./problem { Mistake, Problem }
 import ./song { Ending, Excerpt, Lyric, Mark, Note, Part, Share }
 import ./tokens { Token }
@@ -34,12 +35,17 @@ pub fn Draft.add_token(edit self, token: Token, tempo: Fraction, source_line: In
 
 fn as_typed(token: Token, tempo: Fraction, source_line: Int) -> Mark {
   match token {
-    :syllable(lyric, beats) => :note(Note { lyric, beats: beats else one_beat, tempo, source_line })
+    :syllable(lyric, beats) =>
+      :note(Note { lyric, length: typed_length(beats, tempo), source_line })
     :hold => fail Mistake { message: "\"~\" only holds a syllable in a part with \"rhythm:\"" }
-    :rest(beats) => :note(Note { lyric: none, beats: beats else one_beat, tempo, source_line })
+    :rest(beats) => :note(Note { lyric: none, length: typed_length(beats, tempo), source_line })
     :repeat_start => :repeat_start
     :repeat_end(times) => :repeat_end(times)
   }
+}
+
+fn typed_length(beats: Fraction?, tempo: Fraction) -> Length {
+  Length { beats: beats else one_beat, tempo }
 }
 
 // `at` is the syllable's position in marks.

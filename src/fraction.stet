@@ -7,7 +7,9 @@ pub data Fraction { top: Term, bottom: Term = 1 }
 // so they're added up in these.
 pub type Steps = i128 where it > 0
 
-pub fn Fraction.steps(self) -> Steps { i128(@top) * (1 << 32) * (1 << 32) / @bottom }
+pub const steps_in_one: i128 = i128(1) << 64
+
+pub fn Fraction.steps(self) -> Steps { i128(@top) * steps_in_one / @bottom }
 
 // Reads a number above zero, written as 2, 1.5 or 3/4.
 pub fn parse(text: Str) -> Fraction? {

@@ -1,51 +1,29 @@
-// Sings a syllable to a borrowed note, and holds it over further ones, which all become one note.
+// Holds a syllable over further notes of a borrowed rhythm, which all become one note.
 import ./fraction { Fraction, Steps }
+import ./length { Extent }
 import ./pitch { Pitch }
-import ./problem { Mistake }
-import ./song { Length, Lyric, Note, Share }
+import ./song { Note, Share }
 
 pub spec fn is_same_syllable(note: Note, other: Note) -> Bool {
   note.lyric?.lettering == other.lyric?.lettering
     and note.lyric?.ending == other.lyric?.ending
-    and note.beats == other.beats
-    and note.tempo == other.tempo
+    and note.length.beats == other.length.beats
+    and note.length.tempo == other.length.tempo
 }
 
 // These two are in steps of 2^-64.
 spec fn beats_in(note: Note) -> Int {
-  own = note.beats.top * (1 << 64) / note.beats.bottom
-  if note.hold is some(held) { own + Int(held.beats) } else { own }
+  own = note.length.beats.top * (1 << 64) / note.length.beats.bottom
+  if note.length.hold is some(held) { own + Int(held.beats) } else { own }
 }
 
 spec fn minutes_held(note: Note) -> Int {
-  if note.hold is some(held) { Int(held.minutes) } else { 0 }
+  if note.length.hold is some(held) { Int(held.minutes) } else { 0 }
 }
 
 spec fn melody_of(note: Note) -> [Pitch] {
   lyric = note.lyric else return []
   lyric.pitches.map(share => share.pitch)
-}
-
-// A note that was held is lent whole, so `own_beats` replaces its hold too.
-pub fn borrow_note(
-  lent: Note,
-  lyric: Lyric,
-  own_beats: Fraction?,
-  tempo: Fraction,
-  source_line: Int,
-) -> Note {
-  beats = own_beats else lent.beats
-  held = lent.hold else return Note {
-    lyric: Lyric { ..lyric, pitches: pitches_of(lent) },
-    beats,
-    tempo,
-    source_line,
-  }
-
-  // The lender's tempos don't come along, so its minutes are worked out again.
-  pitches = spread(pitches_of(lent), at_tempo(total_beats(lent), tempo))
-  hold = if own_beats is none { some(at_tempo(held.beats, tempo)) } else { none }
-  Note { lyric: Lyric { ..lyric, pitches }, beats, tempo, source_line, hold }
 }
 
 // Holds a syllable over `lent` too, which is sung at `tempo`.
@@ -61,51 +39,38 @@ pub fn extend(edit note: Note, lent: Note, tempo: Fraction) {
   claim if succeeds { melody_of(note) == melody_of(old note) + melody_of(lent) }
 
   edit lyric = note.lyric else panic("only a syllable is held")
-  added = at_tempo(total_beats(lent), tempo)
-  if edit note.hold is some(held) {
-    held.beats += added.beats
-    held.minutes = held.minutes.checked_add(added.minutes) else fail too_long()
-  } else {
-    lyric.pitches = spread(lyric.pitches, at_tempo(note.beats.steps(), note.tempo))
-    note.hold = added
+  added = lent.length.extent_at(tempo)
+  if note.length.hold is none {
+    lyric.pitches = spread(lyric.pitches, note.length.extent_at(note.length.tempo))
   }
 
-  lyric.pitches.append(spread(pitches_of(lent), added))
+  note.length.hold_for(added)
+  lyric.pitches.append(spread(lent.pitches(), added))
 }
 
-fn pitches_of(note: Note) -> [Share] {
-  if note.lyric is some(lyric) { lyric.pitches } else { [] }
+// The lender's tempos don't come along with a held note, so its pitches are weighed again.
+pub fn lent_pitches(held: Note, tempo: Fraction) -> List<Share> {
+  spread(held.pitches(), held.length.extent_at(tempo))
 }
 
-fn total_beats(note: Note) -> Steps {
-  if note.hold is some(held) { note.beats.steps() + held.beats } else { note.beats.steps() }
-}
-
-fn at_tempo(beats: Steps, tempo: Fraction) -> Length {
-  minutes = beats.mul_div(tempo.bottom, tempo.top, :floor) else fail too_long()
-  Length { beats, minutes }
-}
-
-fn too_long() -> Mistake { Mistake { message: "the song would last for centuries" } }
-
-// Weighs each pitch by its part of `length`, so that it keeps its time in a longer slur.
-fn spread(pitches: [Share], length: Length) -> List<Share> {
+// Weighs each pitch by its part of `extent`, so that it keeps its time in a longer slur.
+fn spread(pitches: [Share], extent: Extent) -> List<Share> {
   claim result.map(share => share.pitch) == pitches.map(share => share.pitch)
 
   var whole: i128 = 0
   for share in pitches { whole += written_weight(share) }
   pitches.map(share => {
     part = written_weight(share)
-    beats = part_of(length.beats, part, whole)
-    minutes = part_of(length.minutes, part, whole)
-    Share { pitch: share.pitch, weight: :length(Length { beats, minutes }) }
+    beats = part_of(extent.beats, part, whole)
+    minutes = part_of(extent.minutes, part, whole)
+    Share { pitch: share.pitch, weight: :length(Extent { beats, minutes }) }
   })
 }
 
 fn written_weight(share: Share) -> Steps {
   match share.weight {
     :number(number) => number.steps()
-    :length(length) => length.beats
+    :length(extent) => extent.beats
   }
 }
 

@@ -10,7 +10,8 @@ fn complaint(text: Str) -> Text {
 test "a note has the tempo that's written above it" {
   written = read_song("\u{feff}Title: Hush  now\r\ntempo: 90 # gently\nwon-\ntempo: 60\nder(2)")
   expect written.title?.text == "Hush now"
-  expect unfold.unfold(written).map(note => (note.beats.top, note.tempo.top)) == [(1, 90), (2, 60)]
+  expect unfold.unfold(written).map(note => (note.length.beats.top, note.length.tempo.top))
+    == [(1, 90), (2, 60)]
 }
 
 expect complaint("la") == "line 1: put a line such as \"tempo: 90\" before the words"
@@ -132,7 +133,7 @@ test "a title or a name is kept whole, up to a # that stands alone" (
     lo
     """)
   expect written.title?.text == name.replace(gap, " ") and written.parts[0].heading?.text == name
-  expect unfold.unfold(written).map(note => note.beats.top) == [3, 3]
+  expect unfold.unfold(written).map(note => note.length.beats.top) == [3, 3]
 }
 
 expect complaint("[Verse # 1]") == "line 1: a heading such as [verse 1] needs a line to itself"

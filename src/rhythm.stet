@@ -2,8 +2,9 @@
 import ./draft { Draft }
 import ./fraction { Fraction }
 import ./hold
+import ./length { Length }
 import ./problem { Mistake, Problem }
-import ./song { Mark, Note, Part }
+import ./song { Lyric, Mark, Note, Part }
 import ./tokens { Token }
 
 // The lender's marks that haven't been used yet, with the next one last.
@@ -18,10 +19,8 @@ pub fn Rhythm.fit(edit self, edit draft: Draft, token: Token, tempo: Fraction, s
     :syllable(lyric, own_beats) => {
       @lend_rests_and_signs(edit draft, tempo, source_line)
       lent = @next_note_for(lyric.lettering.text)
-      draft.add_mark(
-        :note(hold.borrow_note(lent, lyric, own_beats, tempo, source_line)),
-        source_line,
-      )
+      note = sung_to(lent, lyric, own_beats, tempo, source_line)
+      draft.add_mark(:note(note), source_line)
     }
     :hold => @hold_syllable(edit draft, tempo)
     :rest(_) | :repeat_start | :repeat_end(_) => fail Mistake {
@@ -32,11 +31,35 @@ pub fn Rhythm.fit(edit self, edit draft: Draft, token: Token, tempo: Fraction, s
   @lend_rests_and_signs(edit draft, tempo, source_line)
 }
 
+// A note that was held is lent whole, so `own_beats` replaces its hold too.
+fn sung_to(
+  lent: Note,
+  lyric: Lyric,
+  own_beats: Fraction?,
+  tempo: Fraction,
+  source_line: Int,
+) -> Note {
+  pitches = if lent.length.hold is none {
+    copy lent.pitches()
+  } else {
+    hold.lent_pitches(lent, tempo)
+  }
+
+  length = if own_beats is some(beats) {
+    Length { beats, tempo }
+  } else {
+    lent.length.lent_at(tempo)
+  }
+
+  Note { lyric: Lyric { ..lyric, pitches }, length, source_line }
+}
+
 // Adds all that comes before the next sung note.
 fn Rhythm.lend_rests_and_signs(edit self, edit draft: Draft, tempo: Fraction, source_line: Int) {
   while @next_unsung_mark() is some(mark) {
     if mark is :note(rest) {
-      draft.add_mark(:note(Note { ..rest, tempo, source_line }), source_line)
+      length = rest.length.lent_at(tempo)
+      draft.add_mark(:note(Note { lyric: none, length, source_line }), source_line)
     } else if draft.unfinished_word() is some(stop) {
       word = "the word that stops at \"{stop.text}\""
       fail Mistake { message: "{word} has to end before the repeat sign in its rhythm" }

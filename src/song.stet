@@ -1,6 +1,7 @@
 // A song as it's written down.
 import ./font { Lettering }
-import ./fraction { Fraction, Steps }
+import ./fraction { Fraction }
+import ./length { Extent, Length }
 import ./pitch { Pitch }
 
 // What comes between a syllable and the next. Where a repeat sign and the end of a typed line both
@@ -12,11 +13,8 @@ pub type Ending =
   | typed_line   // the end of a line in the song's file
   | part         // the end of its part, the last time through
 
-// The tempo may change during a hold. So it's timed by its minutes, but lends only its beats.
-pub data Length { beats: Steps, minutes: Steps }
-
 // All of a slur's pitches have a number from the tune, or else the length that each has in a hold.
-pub type Weight = number(Fraction) | length(Length)
+pub type Weight = number(Fraction) | length(Extent)
 
 // A syllable's pitches share its length, in proportion to their weights.
 pub data Share { pitch: Pitch, weight: Weight }
@@ -32,13 +30,11 @@ pub data Lyric {
   pitches: List<Share> = [],
 }
 
-// A note with no lyric is a rest. The tempo is in beats per minute.
-pub data Note {
-  lyric: Lyric?,
-  beats: Fraction,
-  tempo: Fraction,
-  source_line: Int,
-  hold: Length? = none,  // what all of a syllable's ~ add to it
+// A note with no lyric is a rest.
+pub data Note { lyric: Lyric?, length: Length, source_line: Int }
+
+pub fn Note.pitches(self) -> [Share] {
+  if @lyric is some(lyric) { lyric.pitches } else { [] }
 }
 
 pub type Times = Int where it >= 2

@@ -1,5 +1,6 @@
 // Turns beats into times.
 import ./font { Lettering }
+import ./length
 import ./pitch { Pitch }
 import ./problem { Problem }
 import ./slur
@@ -40,19 +41,8 @@ spec fn fill(tones: [Tone], start: Int, end: Int) -> Bool {
 }
 
 const nanos_per_ms = 1_000_000
-const nanos_per_minute = 60_000_000_000
 
-// The spec functions spell out their own numbers, so that a slip in a constant breaks a proof.
-spec fn nanos_of(note: Note) -> Int {
-  (60 * 1_000_000_000 * note.beats.top * note.tempo.bottom).ceil_div(
-    note.beats.bottom * note.tempo.top
-  ) + nanos_held(note)
-}
-
-spec fn nanos_held(note: Note) -> Int {
-  held = note.hold else return 0
-  (60 * 1_000_000_000 * Int(held.minutes)).ceil_div(1 << 64)
-}
+spec fn nanos_of(note: Note) -> Int { length.nanos_in(note.length) }
 
 spec fn sung_count(notes: [Note]) -> Int { notes.count(note => note.lyric is not none) }
 
@@ -112,7 +102,7 @@ pub fn time_notes(notes: [Note], intro: Size) -> List<Syllable> {
         starts_typed_line: lyric.starts_typed_line,
         start: intro + began / nanos_per_ms,
         end: intro + elapsed / nanos_per_ms,
-        beat: (60_000 * note.tempo.bottom).ceil_div(note.tempo.top),
+        beat: (60_000 * note.length.tempo.bottom).ceil_div(note.length.tempo.top),
         source_line: note.source_line,
         tones: time_pitches(lyric.pitches, intro, began, elapsed) else fail too_short(note),
       })
@@ -133,7 +123,7 @@ spec fn is_timed(notes: [Note], at: Int, intro: Int, syllables: [Syllable]) -> B
     and syllable.starts_typed_line == lyric.starts_typed_line
     and syllable.start == intro + notes[..at].sum(note => nanos_of(note)) / 1_000_000
     and syllable.end == intro + notes[..at + 1].sum(note => nanos_of(note)) / 1_000_000
-    and syllable.beat == (60_000 * written.tempo.bottom).ceil_div(written.tempo.top)
+    and syllable.beat == (60_000 * written.length.tempo.bottom).ceil_div(written.length.tempo.top)
     and syllable.source_line == written.source_line
     and keeps_tune(
       syllable.tones,
@@ -178,29 +168,17 @@ fn time_pitches(pitches: [Share], intro: Size, began: Int, ended: Int) -> List<T
   tones
 }
 
-// This rounds up, so that three triplets reach the next beat and don't stop just short of it.
 fn length_in_nanos(note: Note) -> Int {
   claim if succeeds { result == nanos_of(note) and result >= nanos_per_ms }
   claim succeeds == (1_000_000 <= nanos_of(note) < 1 << 63)
 
-  top = i128(nanos_per_minute) * note.beats.top * note.tempo.bottom
-  bottom = i128(note.beats.bottom) * note.tempo.top
-  nanos = Int.of((top + bottom - 1) / bottom + hold_in_nanos(note)) else fail too_long(note)
+  nanos = Int.of(note.length.nanos()) else fail too_long(note)
   if nanos < nanos_per_ms { fail too_short(note) }
   nanos
-}
-
-fn hold_in_nanos(note: Note) -> i128 {
-  claim result == nanos_held(note)
-
-  held = note.hold else return 0
-  held.minutes.mul_div(nanos_per_minute, i128(1) << 64, :ceiling) else never
 }
 
 fn too_short(note: Note) -> Problem {
   Problem { source_line: note.source_line, message: "a note lasts less than a millisecond" }
 }
 
-fn too_long(note: Note) -> Problem {
-  Problem { source_line: note.source_line, message: "the song would last for centuries" }
-}
+fn too_long(note: Note) -> Problem { length.too_long().at(note.source_line) }

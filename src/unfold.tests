@@ -11,7 +11,7 @@ expect sung("_ _") fails Problem { source_line: none, message: "the song has not
 
 test "a repeat goes back to the tempo that it began with" {
   notes = samples.notes("tempo: 90\n|: a\ntempo: 60\nb :| c")
-  expect notes.map(note => note.tempo.top) == [90, 60, 90, 60, 60]
+  expect notes.map(note => note.length.tempo.top) == [90, 60, 90, 60, 60]
 }
 
 test "a runaway repeat is stopped" {
@@ -46,9 +46,9 @@ expect sung("order: Verse  1, chorus\norder: chorus\n[chorus]\nc\n[verse 1]\nv\n
 test "a verse borrows another's lengths, rests and repeats" {
   text = "tempo: 90\n[one]\n_(4) |: a(2) b(3) _ :|\n[two]\nrhythm: one\ntempo: 60\nx-y(5)"
   notes = samples.notes(text)[7..]
-  expect notes.map(note => "{note.lyric?.lettering.text else "_"}{note.beats.top}").join(" ")
+  expect notes.map(note => "{note.lyric?.lettering.text else "_"}{note.length.beats.top}").join(" ")
     == "_4 x2 y5 _1 x2 y5 _1"
-  expect notes.all(note => note.tempo.top == 60)
+  expect notes.all(note => note.length.tempo.top == 60)
 }
 
 test "a part ends only on the last time through its repeat" {
