@@ -53,25 +53,19 @@ pub fn lent_pitches(held: Note, tempo: Fraction) -> List<Share> {
   spread(held.pitches(), held.length.extent_at(tempo))
 }
 
-// Weighs each pitch by its part of `extent`, so that it keeps its time in a longer slur.
+// Weighs each pitch by its part of `extent`, so that it keeps its time in a longer slur. The parts
+// go by beats and not minutes, since all of `extent` is at one tempo, whatever a lender's tempos
+// were.
 fn spread(pitches: [Share], extent: Extent) -> List<Share> {
   claim result.map(share => share.pitch) == pitches.map(share => share.pitch)
 
   var whole: i128 = 0
-  for share in pitches { whole += written_weight(share) }
+  for share in pitches { whole += share.weight.beats }
   pitches.map(share => {
-    part = written_weight(share)
-    beats = part_of(extent.beats, part, whole)
-    minutes = part_of(extent.minutes, part, whole)
-    Share { pitch: share.pitch, weight: :length(Extent { beats, minutes }) }
+    beats = part_of(extent.beats, share.weight.beats, whole)
+    minutes = part_of(extent.minutes, share.weight.beats, whole)
+    Share { pitch: share.pitch, weight: Extent { beats, minutes } }
   })
-}
-
-fn written_weight(share: Share) -> Steps {
-  match share.weight {
-    :number(number) => number.steps()
-    :length(extent) => extent.beats
-  }
 }
 
 // This rounds up, so that no pitch weighs nothing.

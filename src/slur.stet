@@ -5,12 +5,7 @@
 // syllable come out even.
 import ./song { Share }
 
-spec fn steps_of(share: Share) -> Int {
-  match share.weight {
-    :number(number) => number.top * (1 << 64) / number.bottom
-    :length(length) => length.minutes
-  }
-}
+spec fn steps_of(share: Share) -> Int { share.weight.minutes }
 
 // How much of `length` the first `count` pitches take.
 pub spec fn taken_by(pitches: [Share], count: Int, length: Int) -> Int {
@@ -19,7 +14,8 @@ pub spec fn taken_by(pitches: [Share], count: Int, length: Int) -> Int {
   (2 * length * pitches[..count].sum(share => steps_of(share)) + whole) / (2 * whole)
 }
 
-// How far into the syllable each pitch ends.
+// How far into the syllable each pitch ends. This goes by minutes and not beats, since a pitch
+// that's held at a slower tempo takes more of the time.
 pub fn ends(pitches: [Share], length: Int) -> List<Int> {
   require length >= 0
   claim result.size == pitches.size
@@ -33,14 +29,14 @@ pub fn ends(pitches: [Share], length: Int) -> List<Int> {
   for at, share in pitches {
     invariant whole == pitches[..at].sum(earlier => steps_of(earlier))
 
-    whole += steps(share)
+    whole += share.weight.minutes
   }
 
   var found = List<Int>(), so_far: i128 = 0
   for at, share in pitches {
     invariant so_far == pitches[..at].sum(earlier => steps_of(earlier)) and found.size == at
 
-    so_far += steps(share)
+    so_far += share.weight.minutes
     found.push(proportion(length, so_far, whole))
   }
 
@@ -53,13 +49,4 @@ fn proportion(length: Int, part: i128, whole: i128) -> Int {
   claim 0 <= result <= length and (part < whole or result == length)
 
   Int(i128(length).mul_div(part, whole, :half_up) else never)
-}
-
-fn steps(share: Share) -> i128 {
-  claim result == steps_of(share) and result > 0
-
-  match share.weight {
-    :number(number) => number.steps()
-    :length(length) => length.minutes
-  }
 }

@@ -13,11 +13,19 @@ pub type Ending =
   | typed_line   // the end of a line in the song's file
   | part         // the end of its part, the last time through
 
-// All of a slur's pitches have a number from the tune, or else the length that each has in a hold.
-pub type Weight = number(Fraction) | length(Extent)
+// A syllable's pitches share its time in proportion to their weights' minutes. Within a hold, a
+// weight is just the stretch that its pitch lasts.
+pub data Share { pitch: Pitch, weight: Extent }
 
-// A syllable's pitches share its length, in proportion to their weights.
-pub data Share { pitch: Pitch, weight: Weight }
+// A pitch as a tune gives it. No tempo changes within a typed slur, so its number is its weight by
+// either measure.
+pub fn Share.new(pitch: Pitch, number: Fraction) -> Share {
+  claim result.pitch == pitch and result.weight.beats == result.weight.minutes
+  claim result.weight.minutes == number.top * (1 << 64) / number.bottom
+
+  steps = number.steps()
+  Share { pitch, weight: Extent { beats: steps, minutes: steps } }
+}
 
 // It has no pitches if its part has no tune, and several if it's slurred.
 //

@@ -32,9 +32,9 @@ fn read_share(written: Str) -> Share {
     message: "\"{written}\" isn't a pitch, which looks like G, F# or Bb3, in an octave from 2 to 6",
   }
 
-  number = bracketed else return Share { pitch: parsed, weight: :number(Fraction { top: 1 }) }
+  number = bracketed else return Share(parsed, Fraction { top: 1 })
   if number.strip_suffix(")") is some(inside) and fraction.parse(inside) is some(weight) {
-    return Share { pitch: parsed, weight: :number(weight) }
+    return Share(parsed, weight)
   }
 
   fail Mistake { message: "the number in \"{written}\" should look like (2), (1.5) or (1/3)" }
