@@ -1,4 +1,5 @@
 // Describes a show in plain text: what happens when, and which lines are late.
+import ./problem { Problem }
 import ./show { Show }
 import ./timeline { Syllable }
 
@@ -33,10 +34,12 @@ fn rows(syllable: Syllable) -> Text {
   text
 }
 
-pub fn warning(show: Show, late_line: Int) -> Text {
+pub fn warning(show: Show, late_line: Int) -> Problem {
   sung = show.syllables_of(show.lines[late_line])
-  place = "line {sung[0].source_line}: \"{words(sung)}\" at {clock(sung[0].start)}"
-  "{place} is shown {seconds(show.reading_time(late_line))} ahead, not {seconds(show.lead)}"
+  place = "\"{words(sung)}\" at {clock(sung[0].start)}"
+  ahead = seconds(show.reading_time(late_line))
+  message = "{place} is shown {ahead} ahead, not {seconds(show.lead)}"
+  Problem { source_line: sung[0].source_line, message }
 }
 
 pub fn words(syllables: [Syllable]) -> Text {

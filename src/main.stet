@@ -38,29 +38,19 @@ spec fn is_as_asked(planned: Show, written: Song, options: Options) -> Bool {
     and timeline.keeps_time(planned.syllables, unfold.as_sung(written), max(planned.lead, 5000))
 }
 
+// It's a show of the song that was read, and its likely slips and late lines have been reported.
+spec fn is_ready_to_write(planned: Show, options: Options) -> Bool {
+  last notation.read_song returned parsed
+    and is_as_asked(planned, parsed, options)
+    and warn_of_slips(parsed) called
+    and warn_of_late_lines(planned) called
+}
+
 fn run(options: Options) {
-  // What's written out is a show of the song that was read, and its likely slips and late lines
-  // have been reported.
-  claim before svg.draw(_, drawn, _) {
-    last notation.read_song returned parsed
-      and is_as_asked(drawn, parsed, options)
-      and warn_of_slips(parsed) called
-      and warn_of_late_lines(drawn) called
-  }
-
-  claim before cues.sheet(listed) {
-    last notation.read_song returned parsed
-      and is_as_asked(listed, parsed, options)
-      and warn_of_slips(parsed) called
-      and warn_of_late_lines(listed) called
-  }
-
+  claim before svg.draw(_, drawn, _) { is_ready_to_write(drawn, options) }
+  claim before cues.sheet(listed) { is_ready_to_write(listed, options) }
   claim before wav.record(recorded) {
-    last notation.read_song returned parsed
-      and last soundtrack.plan(heard) returned recorded
-      and is_as_asked(heard, parsed, options)
-      and warn_of_slips(parsed) called
-      and warn_of_late_lines(heard) called
+    last soundtrack.plan(heard) returned recorded and is_ready_to_write(heard, options)
   }
 
   if would_overwrite_song(options) { fail OutputIsSong {} }
@@ -93,24 +83,22 @@ fn would_overwrite_song(options: Options) -> Bool {
 }
 
 fn warn_of_slips(written: Song) {
-  claim every slip in slips.find(written) { warn_of_slip(slip) called }
+  claim every slip in slips.find(written) { warn(slip) called }
 
-  for slip in slips.find(written) { warn_of_slip(slip) }
-}
-
-fn warn_of_slip(slip: Problem) {
-  claim io.print_error called
-
-  io.print_error("bouncing-dot: warning: {slip}")
+  for slip in slips.find(written) { warn(slip) }
 }
 
 fn warn_of_late_lines(planned: Show) {
   claim io.print_error.calls.size == planned.late_lines().size
   claim every late in planned.late_lines() { cues.warning(planned, late) called }
 
-  for line in planned.late_lines() {
-    io.print_error("bouncing-dot: warning: {cues.warning(planned, line)}")
-  }
+  for line in planned.late_lines() { warn(cues.warning(planned, line)) }
+}
+
+fn warn(problem: Problem) {
+  claim io.print_error called
+
+  io.print_error("bouncing-dot: warning: {problem}")
 }
 
 fn report(exit_code: u8, message: Str) -> u8 {
