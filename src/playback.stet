@@ -1,5 +1,6 @@
 // What an SVG needs to play a sound along with its animation.
 import codec
+import ./palette { gold, night_blue }
 import ./screen
 
 const script: Str = embed "playback.js"
@@ -8,10 +9,10 @@ const script: Str = embed "playback.js"
 pub fn elements(wav: [u8]) -> Text {
   """
     <g id="play-sign" display="none" cursor="pointer" role="button" aria-label="Play">
-    <rect width="{screen.width}" height="{screen.height}" fill="#0b1133" opacity=".45"/>
+    <rect width="{screen.width}" height="{screen.height}" fill="{night_blue}" opacity=".45"/>
     <g transform="translate({screen.width / 2} {screen.height / 2})">
-    <circle r="84" fill="#ffd24d" stroke="#0b1133" stroke-width="10"/>
-    <path d="M-24-38L42 0L-24 38Z" fill="#0b1133" stroke="#0b1133" stroke-width="10" stroke-linejoin="round"/>
+    <circle r="84" fill="{gold}" stroke="{night_blue}" stroke-width="10"/>
+    <path d="M-24-38L42 0L-24 38Z" fill="{night_blue}" stroke="{night_blue}" stroke-width="10" stroke-linejoin="round"/>
     </g>
     </g>
     <foreignObject width="0" height="0">

@@ -8,6 +8,7 @@ import ./countdown { Countdown, counts }
 import ./cues
 import ./dot { Hop }
 import ./font { Lettering }
+import ./palette { gold, night_blue }
 import ./placement { Frame, PlacedLine, Point }
 import ./playback
 import ./scenery
@@ -15,7 +16,7 @@ import ./screen
 import ./show { Show }
 
 const waiting_color = "#f4f5ff"
-const singing_color = "#ffd24d"
+const singing_color = gold
 const sung_color = "#8790cf"
 
 // In the font's units.
@@ -27,7 +28,7 @@ pub fn draw(title: Lettering?, show: Show, wav: [u8]? = none) -> Text {
   placed = List.filled_by(show.lines.size, at => placement.place_line(show, at))
   zoom = F64(screen.zoom(show.rows)) / 100.0
   var svg = """
-    <svg xmlns="http://www.w3.org/2000/svg" viewBox="0 0 {screen.width} {screen.height}" style="background:#0b1133">
+    <svg xmlns="http://www.w3.org/2000/svg" viewBox="0 0 {screen.width} {screen.height}" style="background:{night_blue}">
     <title>{escaped(title?.text else "Sing along")}</title>
     <defs>
     {glyph_paths(title, show)}</defs>
@@ -131,7 +132,7 @@ fn draw_dot(hops: [Hop], tops: [Point]) -> Text {
     <g id="dot" opacity="0">
     {travel}<g>
     {bounces}<circle cy="{resting_y}" r="{3 * dot_radius}" fill="url(#glow)"/>
-    <circle id="ball" cy="{resting_y}" r="{dot_radius}" fill="{singing_color}"/>
+    <circle id="ball" cy="{resting_y}" r="{dot_radius}" fill="{gold}"/>
     </g>
     </g>
 
@@ -175,7 +176,7 @@ fn draw_countdown(count_in: Countdown) -> Text {
     text.add(fade(0, start + count_in.step * 3 / 4, start + count_in.step))
     text.add("""
       <circle r="62"/>
-      <g fill="none" stroke="#0b1133" stroke-width="11" transform="translate(0 {-font.capital_height / 2})">
+      <g fill="none" stroke="{night_blue}" stroke-width="11" transform="translate(0 {-font.capital_height / 2})">
       {letters(number, -number.width / 2)}
       </g>
       </g>
