@@ -25,7 +25,8 @@ const fade = 300
 const page_notice = 5000
 const linger = 1500
 
-// How long before it's sung a page is put up, where its rows are free.
+// How long before it's sung a page is put up, where its rows are free. The song's first note
+// waits this long too, for the first page.
 pub fn notice(lead: Size) -> Size { max(lead, page_notice) }
 
 pub spec fn in_order(spans: [Span]) -> Bool {

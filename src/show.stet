@@ -83,7 +83,7 @@ pub fn plan(notes: [Note], rows: Rows, lead: Size) -> Show {
     timeline.keeps_time(result.syllables, notes, max(lead, 5000))
   }
 
-  syllables = timeline.time_notes(notes, intro: pages.notice(lead))
+  syllables = timeline.time_notes(notes, intro: first_note_time(lead))
   max_width = screen.line_width(rows)
   phrases = lines.break_lines(syllables, max_width)
   song_lines = crowding.join_where_hurried(syllables, phrases, Room { max_width, rows, lead })
@@ -92,6 +92,10 @@ pub fn plan(notes: [Note], rows: Rows, lead: Size) -> Show {
   countdowns = countdown.countdowns(syllables)
   Show { rows, lead, syllables, lines: song_lines, showings, hops, countdowns }
 }
+
+// The song waits for as long as any page is shown ahead, so that the first one is up from 0:00.
+// That's also a long pause, so the first note gets a countdown.
+fn first_note_time(lead: Size) -> Size { pages.notice(lead) }
 
 fn spans_of(syllables: [Syllable], song_lines: [Line]) -> List<Span> {
   proved require timeline.in_order(syllables) and lines.covers(song_lines, syllables.size)
