@@ -14,6 +14,31 @@ test "the cue sheet says what happens when" with scenarios {
   expect_sheet(hush, sheet)
 }
 
+test "the first song in README.md gives the cue sheet that's shown there" with scenarios {
+  song = """
+    title: Hush
+    tempo: 60
+    Hush, lit(.5)-tle(.5) ba-by(2),
+    don't say a word(3).
+    """
+  sheet = """
+    page 1
+      0:00.000 to 0:17.200  Hush, little baby,
+        0:05.000  Hush,
+        0:06.000  lit
+        0:06.500  tle
+        0:07.000  ba
+        0:08.000  by,
+      0:00.000 to 0:17.200  don't say a word.
+        0:10.000  don't
+        0:11.000  say
+        0:12.000  a
+        0:13.000  word.
+
+    """
+  expect_sheet(song, sheet)
+}
+
 test "only one kind of output can be asked for" with scenarios {
   options = each("--cues --wav", "--cues --sound", "--sound --wav", "--cues --wav --sound")
   with_tool(() => {
